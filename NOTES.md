@@ -1,0 +1,21 @@
+# Notes
+
+## Open questions
+- Should a target that works exactly, but fails once rounded, be nudged by a gram until it works?
+  We read "that check has to hold for the rounded recipe too" as no: it's rejected, and the reason
+  says that rounding caused it.
+- The spec doesn't mention two more ways in which rounding can spoil a recipe. The batch can round
+  to 0 g, which has no Brix, and a target near 100 Brix can round to boiling off more water than the
+  fruit holds. Both are rejected, since nobody could cook them.
+
+## Rules that must always hold
+1. The fruit plus the sugar minus the water that I'm shown is the batch weight that I'm shown.
+2. The fruit, sugar and batch are the exact answers, rounded once to the nearest gram.
+3. I never get a recipe with less fruit than my minimum, before or after rounding.
+4. I'm never told to take sugar out, to add water, or to boil off more water than the fruit holds.
+5. My target is only rejected for a reason that's true, and I'm told that reason.
+6. The Brix that I'm shown is that of the rounded recipe, and not just my target repeated.
+
+## Other rules
+- Only one reason is given. The exact recipe is checked before the rounded one, and each in this
+  order: empty batch, too little fruit, negative sugar, negative water, more water than there is.
