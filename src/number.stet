@@ -1,0 +1,94 @@
+// Exact decimal numbers. The spec sets no limit on a figure's size or its decimal places, so the
+// built-in Decimal, which fixes both, won't do.
+import big
+import system
+
+// The number `units / 10^places`.
+pub data Number { units: big.Integer, places: Size }
+
+// Claims treat a Number as the fraction `top() / bottom()`.
+pub spec fn Number.top(self) -> Int { @units.value() }
+
+pub spec fn Number.bottom(self) -> Int {
+  claim result > 0
+
+  big.power(10, @places)
+}
+
+pub fn Number.new(whole: Int) -> Number {
+  claim result.top() == whole and result.bottom() == 1
+
+  Number { units: big.Integer.from_int(whole), places: 0 }
+}
+
+fn shifted(units: big.Integer, places: Size) -> big.Integer {
+  claim result.value() == units.value() * big.power(10, places)
+
+  units.mul(big.Integer.from_int(10).pow(places))
+}
+
+pub fn Number.plus(self, other: Number) -> Number {
+  claim result.top() == @top() * other.bottom() + other.top() * @bottom()
+  claim result.bottom() == @bottom() * other.bottom()
+
+  proof big.exponents_add(10, @places, other.places)
+  units = shifted(@units, other.places).add(shifted(other.units, @places))
+  Number { units, places: @places + other.places }
+}
+
+pub fn Number.minus(self, other: Number) -> Number {
+  claim result.top() == @top() * other.bottom() - other.top() * @bottom()
+  claim result.bottom() == @bottom() * other.bottom()
+
+  @plus(Number { ..other, units: other.units.neg() })
+}
+
+// Returns this many hundredths of `whole`.
+pub fn Number.percent_of(self, whole: Number) -> Number {
+  claim result.top() == @top() * whole.top()
+  claim result.bottom() == 100 * @bottom() * whole.bottom()
+
+  proof big.exponents_add(10, @places, whole.places)
+  proof big.exponents_add(10, @places + whole.places, 2)
+  Number { units: @units.mul(whole.units), places: @places + whole.places + 2 }
+}
+
+pub fn Number.is_below(self, other: Number) -> Bool {
+  claim result == (@top() * other.bottom() < other.top() * @bottom())
+
+  @minus(other).is_negative()
+}
+
+pub fn Number.is_negative(self) -> Bool {
+  claim result == (@top() < 0)
+
+  @units.sign() < 0
+}
+
+pub fn Number.is_positive(self) -> Bool {
+  claim result == (@top() > 0)
+
+  @units.sign() > 0
+}
+
+pub Number is Shown, FromText {
+  misfit = "has to be a number, such as 1000 or 9.5"
+
+  // Writes every decimal place, even a zero at the end.
+  fn text(self) -> Text {
+    sign = if @is_negative() { "-" } else { "" }
+    digits = @units.magnitude.decimal().pad_start(@places + 1, '0')
+    if @places == 0 { return "{sign}{digits}" }
+    point = digits.size - @places
+    "{sign}{digits[..point]}.{digits[point..]}"
+  }
+
+  // Reads digits with at most one point among them, after an optional minus sign.
+  fn read(text: Str) -> Number? {
+    (whole, after_point) = text.trim_prefix("-").cut('.')
+    fraction = after_point else ""
+    magnitude = try big.Nat.parse_decimal("{whole}{fraction}", system.no_limit)
+    units = big.Integer.from_sign_and_magnitude(text.starts_with("-"), magnitude)
+    Number { units, places: fraction.size }
+  }
+}
