@@ -28,6 +28,12 @@ pub spec fn Fraction.is_below(self, other: Fraction) -> Bool {
   @top * other.bottom < other.top * @bottom
 }
 
+// The nearest whole number, with a half going away from 0.
+pub spec fn Fraction.rounds_to(self, whole: Int) -> Bool {
+  error = whole * @bottom - @top
+  if @top >= 0 { -@bottom < 2 * error <= @bottom } else { -@bottom <= 2 * error < @bottom }
+}
+
 pub proof fn difference_adds_back(part: Fraction, total: Fraction) {
   claim part.plus(total.minus(part)).equals(total)
 }

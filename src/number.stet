@@ -29,7 +29,7 @@ fn shifted(units: big.Integer, places: Size) -> big.Integer {
 
 pub fn Number.plus(self, other: Number) -> Number {
   claim result.top() == @top() * other.bottom() + other.top() * @bottom()
-  claim result.bottom() == @bottom() * other.bottom()
+  claim result.bottom() == @bottom() * other.bottom() and result.places == @places + other.places
 
   proof big.exponents_add(10, @places, other.places)
   units = shifted(@units, other.places).add(shifted(other.units, @places))
@@ -38,7 +38,7 @@ pub fn Number.plus(self, other: Number) -> Number {
 
 pub fn Number.minus(self, other: Number) -> Number {
   claim result.top() == @top() * other.bottom() - other.top() * @bottom()
-  claim result.bottom() == @bottom() * other.bottom()
+  claim result.bottom() == @bottom() * other.bottom() and result.places == @places + other.places
 
   @plus(Number { ..other, units: other.units.neg() })
 }
@@ -51,6 +51,32 @@ pub fn Number.percent_of(self, whole: Number) -> Number {
   proof big.exponents_add(10, @places, whole.places)
   proof big.exponents_add(10, @places + whole.places, 2)
   Number { units: @units.mul(whole.units), places: @places + whole.places + 2 }
+}
+
+// Returns this number as a percentage of `whole`, rounded once to `places` decimal places.
+pub fn Number.as_percentage(self, whole: Number, places: Size, rounding: Round) -> Number {
+  require whole.is_positive()
+  claim result.places == places
+  claim big.is_rounded_quotient(
+    result.top(),
+    100 * @top() * whole.bottom() * result.bottom(),
+    whole.top() * @bottom(),
+    rounding,
+  )
+
+  dividend = shifted(shifted(@units.mul_int(100), whole.places), places)
+  units = dividend.div_rounded(shifted(whole.units, @places), rounding)
+    else panic("the whole is positive")
+  Number { units, places }
+}
+
+pub fn Number.round(self, places: Size, rounding: Round) -> Number {
+  claim result.places == places
+  claim big.is_rounded_quotient(result.top(), @top() * result.bottom(), @bottom(), rounding)
+
+  units = shifted(@units, places).div_rounded(big.Integer.from_int(10).pow(@places), rounding)
+    else panic("a power of ten is positive")
+  Number { units, places }
 }
 
 pub fn Number.is_below(self, other: Number) -> Bool {

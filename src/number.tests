@@ -34,3 +34,11 @@ test "comparisons go by value" {
   expect not parsed("45").is_below(parsed("45.00"))
   expect not parsed("45.00").is_below(parsed("45"))
 }
+
+test "rounding looks at every digit" {
+  expect parsed("2.5").round(0, :half_up).text() == "3"
+  expect parsed("2.499999999999999999999").round(0, :half_up).text() == "2"
+  expect parsed("0.0001").round(2, :ceiling).text() == "0.01"
+  expect parsed("0.2").as_percentage(parsed("0.30"), 2, :half_up).text() == "66.67"
+  expect parsed("2").as_percentage(parsed("3"), 3, :floor).text() == "66.666"
+}

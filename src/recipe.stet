@@ -21,11 +21,25 @@ pub data Request {
 // `sugar` is added, and `water` is boiled off.
 pub data Recipe { fruit: Number, sugar: Number, water: Number, batch: Number }
 
-pub type Fault = too_little_fruit | negative_sugar | negative_water
+pub type Fault =
+  | empty_batch
+  | too_little_fruit
+  | negative_sugar
+  | negative_water
+  | boiled_dry  // It would boil off more water than there is.
+
+pub type Stage = exact | rounded
+
+// `recipe` is the one that has the fault.
+pub data Rejection { fault: Fault, stage: Stage, recipe: Recipe }
 
 // Sugar is all solids, and boiling removes none.
 pub spec fn solids_in(recipe: Recipe, request: Request) -> Fraction {
   value(request.fruit_brix).percent_of(value(recipe.fruit)).plus(value(recipe.sugar))
+}
+
+pub spec fn water_in_fruit(recipe: Recipe, request: Request) -> Fraction {
+  value(recipe.fruit).minus(value(request.fruit_brix).percent_of(value(recipe.fruit)))
 }
 
 pub spec fn adds_up(recipe: Recipe) -> Bool {
@@ -37,11 +51,24 @@ pub spec fn adds_up(recipe: Recipe) -> Bool {
 
 pub spec fn has_fault(recipe: Recipe, request: Request, fault: Fault) -> Bool {
   match fault {
+    :empty_batch => recipe.batch.top() <= 0
     :too_little_fruit =>
       value(recipe.fruit).is_below(value(request.min_fruit).percent_of(value(recipe.batch)))
     :negative_sugar => recipe.sugar.top() < 0
     :negative_water => recipe.water.top() < 0
+    :boiled_dry => value(recipe.batch).is_below(solids_in(recipe, request))
   }
+}
+
+pub spec fn is_faultless(recipe: Recipe, request: Request) -> Bool {
+  every fault: Fault { not has_fault(recipe, request, fault) }
+}
+
+pub spec fn is_in_whole_grams(recipe: Recipe) -> Bool {
+  recipe.fruit.places == 0
+    and recipe.sugar.places == 0
+    and recipe.water.places == 0
+    and recipe.batch.places == 0
 }
 
 // Boils off whatever is needed to leave `batch`.
@@ -53,7 +80,7 @@ fn boil_down(fruit: Number, sugar: Number, batch: Number) -> Recipe {
 }
 
 // The one recipe that hits the target exactly. Its sugar and water may be negative.
-pub fn exact_recipe(request: Request) -> Recipe {
+fn exact_recipe(request: Request) -> Recipe {
   claim result.fruit == request.fruit and result.batch == request.batch
   claim solids_in(result, request)
     .equals(value(request.target_brix).percent_of(value(request.batch)))
@@ -65,14 +92,86 @@ pub fn exact_recipe(request: Request) -> Recipe {
   boil_down(request.fruit, solids_wanted.minus(fruit_solids), request.batch)
 }
 
-pub fn Recipe.fault(self, request: Request) -> Fault? {
-  claim if result is some(fault) { has_fault(self, request, fault) }
-  claim if result is none {
-    every fault: Fault { not has_fault(self, request, fault) }
+fn nearest_gram(weight: Number) -> Number {
+  claim result.places == 0 and result.bottom() == 1
+  claim value(weight).rounds_to(result.top())
+
+  weight.round(0, :half_up)
+}
+
+// The water isn't rounded by itself. It's worked out from the others, so that the four add up.
+fn Recipe.rounded(self) -> Recipe {
+  claim is_in_whole_grams(result)
+  claim value(@fruit).rounds_to(result.fruit.top())
+  claim value(@sugar).rounds_to(result.sugar.top())
+  claim value(@batch).rounds_to(result.batch.top())
+  claim result.fruit.top() + result.sugar.top() - result.water.top() == result.batch.top()
+
+  boil_down(nearest_gram(@fruit), nearest_gram(@sugar), nearest_gram(@batch))
+}
+
+fn Recipe.solids(self, request: Request) -> Number {
+  claim value(result) == solids_in(self, request)
+
+  request.fruit_brix.percent_of(@fruit).plus(@sugar)
+}
+
+fn Recipe.fault(self, request: Request) -> Fault? {
+  claim if result is some(fault) {
+    has_fault(self, request, fault)
+  } else {
+    is_faultless(self, request)
   }
 
+  if not @batch.is_positive() { return :empty_batch }
   if @fruit.is_below(request.min_fruit.percent_of(@batch)) { return :too_little_fruit }
   if @sugar.is_negative() { return :negative_sugar }
   if @water.is_negative() { return :negative_water }
+  if @batch.is_below(@solids(request)) { return :boiled_dry }
   none
+}
+
+// Returns the recipe in whole grams.
+pub fn plan(request: Request) -> Recipe fails Rejection {
+  // A target is rejected just when the exact or the rounded recipe has a fault, which is named.
+  spec ideal = exact_recipe(request)
+  claim succeeds == (is_faultless(ideal, request) and is_faultless(ideal.rounded(), request))
+  claim if fails Rejection { fault, stage, recipe } {
+    has_fault(recipe, request, fault)
+      and recipe == if stage is :exact { ideal } else { ideal.rounded() }
+  }
+
+  // The weights are the exact ones to the nearest gram, and still add up.
+  claim if succeeds { is_in_whole_grams(result) and is_faultless(result, request) }
+  claim if succeeds { value(request.fruit).rounds_to(result.fruit.top()) }
+  claim if succeeds { value(ideal.sugar).rounds_to(result.sugar.top()) }
+  claim if succeeds { value(request.batch).rounds_to(result.batch.top()) }
+  claim if succeeds {
+    result.fruit.top() + result.sugar.top() - result.water.top() == result.batch.top()
+  }
+
+  // Nobody is told to boil off more water than their fruit holds.
+  claim if succeeds {
+    not water_in_fruit(result, request).is_below(value(result.water))
+  }
+
+  exact = exact_recipe(request)
+  if exact.fault(request) is some(fault) { fail Rejection { fault, stage: :exact, recipe: exact } }
+
+  rounded = exact.rounded()
+  if rounded.fault(request) is some(fault) {
+    fail Rejection { fault, stage: :rounded, recipe: rounded }
+  }
+
+  proof water_comes_from_fruit(rounded, request)
+  rounded
+}
+
+proof fn water_comes_from_fruit(recipe: Recipe, request: Request) {
+  require is_in_whole_grams(recipe), not has_fault(recipe, request, :boiled_dry)
+  require recipe.fruit.top() + recipe.sugar.top() - recipe.water.top() == recipe.batch.top()
+  claim not water_in_fruit(recipe, request).is_below(value(recipe.water))
+
+  prove recipe.fruit.bottom() == 1 and recipe.sugar.bottom() == 1
+  prove recipe.water.bottom() == 1 and recipe.batch.bottom() == 1
 }

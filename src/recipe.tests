@@ -19,3 +19,57 @@ test "each limit may be met, but not passed by a hair" {
   expect exact_fault("400 10 64 1000 35") is none
   expect exact_fault("400 10 63.999999999999999999999 1000 35") == :negative_water
 }
+
+fn planned(figures: Str) -> Text {
+  recipe = plan(request_for(figures))
+  "{recipe.fruit} + {recipe.sugar} - {recipe.water} = {recipe.batch}"
+}
+
+test "a half gram goes up, and the water makes the weights add up" {
+  expect planned("1005 10 65 1500 45") == "1005 + 875 - 380 = 1500"
+
+  // The exact water is 375.76 g, but 376 g wouldn't add up.
+  expect planned("1000.5 9.955 65 1500.4 45") == "1001 + 876 - 377 = 1500"
+}
+
+test "the sugar comes from the weights as given, and not from their rounding" {
+  expect planned("1000 10 65 1500.5 45") == "1000 + 875 - 374 = 1501"
+  expect planned("1000 10 65 1501 45") == "1000 + 876 - 375 = 1501"
+}
+
+test "rounding doesn't excuse a fault in the exact recipe" {
+  expect planned("449.9 10 65 1000 45") fails Rejection {
+    fault: :too_little_fruit,
+    stage: :exact,
+    ..,
+  }
+
+  expect planned("1000 13.01 65 200 45") fails Rejection {
+    fault: :negative_sugar,
+    stage: :exact,
+    ..,
+  }
+
+  expect planned("400 10 63.99 1000 35") fails Rejection {
+    fault: :negative_water,
+    stage: :exact,
+    ..,
+  }
+}
+
+test "a fault that only rounding causes is caught" {
+  expect planned("450.4 10 65 1000 45.04") fails Rejection {
+    fault: :too_little_fruit,
+    stage: :rounded,
+    ..,
+  }
+
+  expect planned("100.4 0 50 200.8 45") fails Rejection {
+    fault: :negative_water,
+    stage: :rounded,
+    ..,
+  }
+
+  expect planned("0.3 10 65 0.4 45") fails Rejection { fault: :empty_batch, stage: :rounded, .. }
+  expect planned("1005 10 100 500 45") fails Rejection { fault: :boiled_dry, stage: :rounded, .. }
+}
