@@ -19,3 +19,7 @@
 ## Other rules
 - Only one reason is given. The exact recipe is checked before the rounded one, and each in this
   order: empty batch, too little fruit, negative sugar, negative water, more water than there is.
+- The actual Brix is shown to the nearest hundredth, with a half going up.
+- The fruit content is shown rounded down, to two places or as many as the minimum has, so it never
+  appears on the wrong side of the minimum.
+- A negative weight in a rejection is rounded away from zero to two places, so it never shows as 0.

@@ -1,4 +1,5 @@
 // Works out a batch of jam, or why it can't be made. All weights are in grams.
+import big
 import ./fraction { Fraction, value }
 import ./number { Number }
 
@@ -114,6 +115,21 @@ fn Recipe.solids(self, request: Request) -> Number {
   claim value(result) == solids_in(self, request)
 
   request.fruit_brix.percent_of(@fruit).plus(@sugar)
+}
+
+// The Brix that these weights really give, to two decimal places.
+pub fn Recipe.brix(self, request: Request) -> Number {
+  require @batch.is_positive()
+  spec solids = solids_in(self, request)
+  claim result.places == 2
+  claim big.is_rounded_quotient(
+    result.top(),
+    100 * solids.top * @batch.bottom() * result.bottom(),
+    @batch.top() * solids.bottom,
+    :half_up,
+  )
+
+  @solids(request).as_percentage(@batch, 2, :half_up)
 }
 
 fn Recipe.fault(self, request: Request) -> Fault? {

@@ -1,0 +1,49 @@
+import ./helpers { request_for }
+
+fn answer(figures: Str) -> Text {
+  request = request_for(figures)
+  jam = recipe.plan(request) catch rejection { return rejection_text(rejection, request) }
+  recipe_text(jam, request)
+}
+
+test "the Brix shown is the rounded recipe's" {
+  // The exact sugar is 8.75 g. With 9 g, there are 10 g of solids in 15 g.
+  expect answer("10 10 65 15 45") == """
+    Fruit              10 g
+    Sugar to add        9 g
+    Water to boil off   4 g
+    Finished batch     15 g
+
+    Actual Brix        66.67 (target 65)
+    Fruit content      66.66 g per 100 g (minimum 45)
+    """
+}
+
+test "the fruit content is shown on its true side of the minimum" {
+  expect answer("1000 10 80 3000 33.3333").ends_with("33.3333 g per 100 g (minimum 33.3333)")
+  expect answer("449.9999 10 65 1000 45")
+    == "there would be too little fruit: 449.9999 g in a 1000 g batch is "
+      + "44.99 g per 100 g, and the minimum is 45"
+}
+
+test "a tiny shortfall doesn't show as zero" {
+  expect answer("1000 13.00001 65 200 45")
+    == "it would need negative sugar (-0.01 g): "
+      + "the fruit alone has more solids than a 200 g batch at 65 Brix"
+  expect answer("400 10 63.99999 1000 35")
+    == "it would need negative evaporation (-0.01 g): "
+      + "the fruit and sugar together weigh less than the 1000 g batch"
+}
+
+test "a rejection says when rounding caused it" {
+  expect answer("450.4 10 65 1000 45.04")
+    == "once rounded to whole grams, there would be too little fruit: "
+      + "450 g in a 1000 g batch is 45.00 g per 100 g, and the minimum is 45.04"
+  expect answer("100.4 0 50 200.8 45")
+    == "once rounded to whole grams, it would need negative evaporation (-1.00 g): "
+      + "the fruit and sugar together weigh less than the 201 g batch"
+  expect answer("0.3 10 65 0.4 45") == "once rounded to whole grams, the batch would weigh 0 g"
+  expect answer("1005 10 100 500 45")
+    == "once rounded to whole grams, it would need 905 g of water boiled off, "
+      + "which is more than the fruit holds"
+}
