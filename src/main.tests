@@ -55,3 +55,83 @@ test "a bad or missing figure is named, and exits with 2" with scenarios {
       == CommandResult { exit_code: 2, stderr: "jam: {message} (see --help)\n" }
   })
 }
+
+// A plain model of the spec, in Ints, for figures with one decimal place. It calls none of the
+// program's code.
+type WeightTenths = Int where 1 <= it <= 30_000
+type BrixTenths = Int where 0 <= it <= 1000
+type ContentTenths = Int where 0 <= it <= 1500
+
+data Sample {
+  fruit: WeightTenths,
+  fruit_brix: BrixTenths,
+  target_brix: BrixTenths,
+  batch: WeightTenths,
+  min_fruit: ContentTenths,
+}
+
+type Expected = figures(List<Text>) | rejected(Text)
+
+fn Sample.expected(self) -> Expected {
+  // These two are in ten-thousandths of a gram.
+  exact_sugar = @target_brix * @batch - @fruit_brix * @fruit
+  exact_water = @fruit * (1000 - @fruit_brix) - @batch * (1000 - @target_brix)
+  if 1000 * @fruit < @min_fruit * @batch { return :rejected("there would be too little fruit") }
+  if exact_sugar < 0 { return :rejected("it would need negative sugar") }
+  if exact_water < 0 { return :rejected("it would need negative evaporation") }
+
+  fruit = (@fruit + 5) / 10
+  sugar = (exact_sugar + 5000) / 10_000
+  batch = (@batch + 5) / 10
+  water = fruit + sugar - batch
+  rounded = "once rounded to whole grams,"
+  if batch == 0 { return :rejected("{rounded} the batch would weigh 0 g") }
+  if 1000 * fruit < @min_fruit * batch {
+    return :rejected("{rounded} there would be too little fruit")
+  }
+
+  if water < 0 {
+    return :rejected("{rounded} it would need negative evaporation")
+  }
+
+  if 1000 * water > fruit * (1000 - @fruit_brix) {
+    return :rejected("{rounded} it would need {water} g of water boiled off")
+  }
+
+  solids_milligrams = fruit * @fruit_brix + 1000 * sugar
+  brix_hundredths = (20 * solids_milligrams + batch) / (2 * batch)
+  brix = "{brix_hundredths / 100}.{(brix_hundredths % 100).zero_pad(2)}"
+  :figures(["{fruit}", "{sugar}", "{water}", "{batch}", brix])
+}
+
+fn Sample.compare_with_model(self) {
+  tenths: List<Int> = [@fruit, @fruit_brix, @target_brix, @batch, @min_fruit]
+  outcome = run_jam(tenths.map(figure => "{figure / 10}.{figure % 10}").join(" "))
+  match @expected() {
+    :figures(figures) => {
+      printed = outcome.stdout.words().filter(word => word[0].is_digit())
+      expect outcome.exit_code == 0 and outcome.stderr == ""
+      expect printed.first_items(5).join(" ") == figures.join(" ")
+    }
+    :rejected(reason) => {
+      expect outcome.exit_code == 1 and outcome.stdout == ""
+      expect outcome.stderr.starts_with("jam: rejected: {reason}")
+    }
+  }
+}
+
+test "matches the model" (sample: Sample) with scenarios {
+  with_tool(() => sample.compare_with_model())
+}
+
+test "matches the model on tiny batches, where rounding matters most" with scenarios {
+  sample = Sample {
+    fruit: each(4, 14, 15, 104),
+    fruit_brix: each(0, 125, 1000),
+    target_brix: each(0, 500, 1000),
+    batch: each(4, 15, 28, 208),
+    min_fruit: each(0, 500),
+  }
+
+  with_tool(() => sample.compare_with_model())
+}

@@ -30,3 +30,12 @@ expect_text err '--fruit is needed'
 
 expect_exit 0 "$PROGRAM" --help
 expect_text out '--min-fruit GRAMS'
+
+# Figures have no limit of their own, so try them at about the longest argument that Linux allows.
+zeros=$(printf '%065000d' 0)
+expect_exit 0 "$PROGRAM" --fruit "1000$zeros.${zeros}1" --fruit-brix "10.$zeros${zeros}1" \
+  --target-brix "65.$zeros${zeros}1" --batch "1500$zeros.${zeros}1" --min-fruit "45.$zeros${zeros}1"
+sed "s/  */ /g" out | head -n 4 > weights
+printf '%s g\n' "Fruit 1000$zeros" "Sugar to add 875$zeros" "Water to boil off 375$zeros" \
+  "Finished batch 1500$zeros" | cmp - weights
+expect_text out 'Actual Brix        65.00 '
