@@ -49,7 +49,6 @@ pub fn Number.percent_of(self, whole: Number) -> Number {
   claim result.bottom() == 100 * @bottom() * whole.bottom()
 
   proof big.exponents_add(10, @places, whole.places)
-  proof big.exponents_add(10, @places + whole.places, 2)
   Number { units: @units.mul(whole.units), places: @places + whole.places + 2 }
 }
 

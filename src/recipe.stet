@@ -189,5 +189,4 @@ proof fn water_comes_from_fruit(recipe: Recipe, request: Request) {
   claim not water_in_fruit(recipe, request).is_below(value(recipe.water))
 
   prove recipe.fruit.bottom() == 1 and recipe.sugar.bottom() == 1
-  prove recipe.water.bottom() == 1 and recipe.batch.bottom() == 1
 }
