@@ -56,8 +56,8 @@ test "a bad or missing figure is named, and exits with 2" with scenarios {
   })
 }
 
-// A plain model of the spec, in Ints, for figures with one decimal place. It calls none of the
-// program's code.
+// A plain model of the spec, in Ints, for figures with one decimal place. It gives all that the
+// command prints, and calls none of the program's code.
 type WeightTenths = Int where 1 <= it <= 30_000
 type BrixTenths = Int where 0 <= it <= 1000
 type ContentTenths = Int where 0 <= it <= 1500
@@ -70,54 +70,86 @@ data Sample {
   min_fruit: ContentTenths,
 }
 
-type Expected = figures(List<Text>) | rejected(Text)
+fn tenths(count: Int) -> Text { "{count / 10}.{count % 10}" }
 
-fn Sample.expected(self) -> Expected {
+fn hundredths(count: Int) -> Text { "{count / 100}.{(count % 100).zero_pad(2)}" }
+
+fn rejected(reason: Str) -> CommandResult {
+  CommandResult { exit_code: 1, stderr: "jam: rejected: {reason}\n" }
+}
+
+fn rejected_once_rounded(reason: Str) -> CommandResult {
+  rejected("once rounded to whole grams, {reason}")
+}
+
+fn Sample.too_little_fruit(self, fruit: Str, batch: Str, content_hundredths: Int) -> Text {
+  "there would be too little fruit: {fruit} g in a {batch} g batch is "
+    + "{hundredths(content_hundredths)} g per 100 g, and the minimum is {tenths(@min_fruit)}"
+}
+
+fn negative_evaporation(batch: Str, shortfall_hundredths: Int) -> Text {
+  "it would need negative evaporation (-{hundredths(shortfall_hundredths)} g): "
+    + "the fruit and sugar together weigh less than the {batch} g batch"
+}
+
+fn Sample.expected(self) -> CommandResult {
   // These two are in ten-thousandths of a gram.
   exact_sugar = @target_brix * @batch - @fruit_brix * @fruit
   exact_water = @fruit * (1000 - @fruit_brix) - @batch * (1000 - @target_brix)
-  if 1000 * @fruit < @min_fruit * @batch { return :rejected("there would be too little fruit") }
-  if exact_sugar < 0 { return :rejected("it would need negative sugar") }
-  if exact_water < 0 { return :rejected("it would need negative evaporation") }
+  if 1000 * @fruit < @min_fruit * @batch {
+    return rejected(@too_little_fruit(tenths(@fruit), tenths(@batch), 10_000 * @fruit / @batch))
+  }
+
+  if exact_sugar < 0 {
+    shortfall = hundredths(exact_sugar.abs().ceil_div(100))
+    reason = "it would need negative sugar (-{shortfall} g): the fruit alone has more solids "
+      + "than a {tenths(@batch)} g batch at {tenths(@target_brix)} Brix"
+    return rejected(reason)
+  }
+
+  if exact_water < 0 {
+    return rejected(negative_evaporation(tenths(@batch), exact_water.abs().ceil_div(100)))
+  }
 
   fruit = (@fruit + 5) / 10
   sugar = (exact_sugar + 5000) / 10_000
   batch = (@batch + 5) / 10
   water = fruit + sugar - batch
-  rounded = "once rounded to whole grams,"
-  if batch == 0 { return :rejected("{rounded} the batch would weigh 0 g") }
+  if batch == 0 { return rejected_once_rounded("the batch would weigh 0 g") }
+  content_hundredths = 10_000 * fruit / batch
   if 1000 * fruit < @min_fruit * batch {
-    return :rejected("{rounded} there would be too little fruit")
+    return rejected_once_rounded(@too_little_fruit("{fruit}", "{batch}", content_hundredths))
   }
 
   if water < 0 {
-    return :rejected("{rounded} it would need negative evaporation")
+    return rejected_once_rounded(negative_evaporation("{batch}", -100 * water))
   }
 
   if 1000 * water > fruit * (1000 - @fruit_brix) {
-    return :rejected("{rounded} it would need {water} g of water boiled off")
+    reason = "it would need {water} g of water boiled off, which is more than the fruit holds"
+    return rejected_once_rounded(reason)
   }
 
   solids_milligrams = fruit * @fruit_brix + 1000 * sugar
   brix_hundredths = (20 * solids_milligrams + batch) / (2 * batch)
-  brix = "{brix_hundredths / 100}.{(brix_hundredths % 100).zero_pad(2)}"
-  :figures(["{fruit}", "{sugar}", "{water}", "{batch}", brix])
+  weights: List<Text> = ["{fruit}", "{sugar}", "{water}", "{batch}"]
+  width = weights.map(weight => weight.size).max() else panic("there are four weights")
+  stdout = """
+    Fruit              {weights[0].pad_start(width)} g
+    Sugar to add       {weights[1].pad_start(width)} g
+    Water to boil off  {weights[2].pad_start(width)} g
+    Finished batch     {weights[3].pad_start(width)} g
+
+    Actual Brix        {hundredths(brix_hundredths)} (target {tenths(@target_brix)})
+    Fruit content      {hundredths(content_hundredths)} g per 100 g (minimum {tenths(@min_fruit)})
+
+    """
+  CommandResult { stdout }
 }
 
 fn Sample.compare_with_model(self) {
-  tenths: List<Int> = [@fruit, @fruit_brix, @target_brix, @batch, @min_fruit]
-  outcome = run_jam(tenths.map(figure => "{figure / 10}.{figure % 10}").join(" "))
-  match @expected() {
-    :figures(figures) => {
-      printed = outcome.stdout.words().filter(word => word[0].is_digit())
-      expect outcome.exit_code == 0 and outcome.stderr == ""
-      expect printed.first_items(5).join(" ") == figures.join(" ")
-    }
-    :rejected(reason) => {
-      expect outcome.exit_code == 1 and outcome.stdout == ""
-      expect outcome.stderr.starts_with("jam: rejected: {reason}")
-    }
-  }
+  figures: List<Int> = [@fruit, @fruit_brix, @target_brix, @batch, @min_fruit]
+  expect run_jam(figures.map(tenths).join(" ")) == @expected()
 }
 
 test "matches the model" (sample: Sample) with scenarios {
@@ -131,6 +163,18 @@ test "matches the model on tiny batches, where rounding matters most" with scena
     target_brix: each(0, 500, 1000),
     batch: each(4, 15, 28, 208),
     min_fruit: each(0, 500),
+  }
+
+  with_tool(() => sample.compare_with_model())
+}
+
+test "matches the model on kitchen batches, where a weight may gain a digit" with scenarios {
+  sample = Sample {
+    fruit: each(4504, 9994, 9995),
+    fruit_brix: each(95, 700),
+    target_brix: each(500, 650, 1000),
+    batch: each(9000, 9995, 15_000),
+    min_fruit: 450,
   }
 
   with_tool(() => sample.compare_with_model())

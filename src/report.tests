@@ -19,6 +19,24 @@ test "the Brix shown is the rounded recipe's" {
     """
 }
 
+test "the fruit content shown is the rounded recipe's" {
+  // As given, these would be 69.33 and 64.93 g per 100 g.
+  figures = each("10.4 10 65 15 45", "10 10 65 15.4 45")
+  expect answer(figures).ends_with("Fruit content      66.66 g per 100 g (minimum 45)")
+}
+
+test "the weights line up when the fruit has more digits than the batch" {
+  expect answer("1000 10 65 900 45") == """
+    Fruit              1000 g
+    Sugar to add        485 g
+    Water to boil off   585 g
+    Finished batch      900 g
+
+    Actual Brix        65.00 (target 65)
+    Fruit content      111.11 g per 100 g (minimum 45)
+    """
+}
+
 test "the fruit content is shown on its true side of the minimum" {
   expect answer("1000 10 80 3000 33.3333").ends_with("33.3333 g per 100 g (minimum 33.3333)")
   expect answer("449.9999 10 65 1000 45")
