@@ -65,6 +65,23 @@ pub spec fn is_faultless(recipe: Recipe, request: Request) -> Bool {
   every fault: Fault { not has_fault(recipe, request, fault) }
 }
 
+// The order of reasons in NOTES.md.
+pub spec fn rank(fault: Fault) -> Int {
+  match fault {
+    :empty_batch => 1
+    :too_little_fruit => 2
+    :negative_sugar => 3
+    :negative_water => 4
+    :boiled_dry => 5
+  }
+}
+
+pub spec fn is_first_fault(recipe: Recipe, request: Request, fault: Fault) -> Bool {
+  has_fault(recipe, request, fault) and every other: Fault {
+    if has_fault(recipe, request, other) { rank(fault) <= rank(other) }
+  }
+}
+
 pub spec fn is_in_whole_grams(recipe: Recipe) -> Bool {
   recipe.fruit.places == 0
     and recipe.sugar.places == 0
@@ -134,7 +151,7 @@ pub fn Recipe.brix(self, request: Request) -> Number {
 
 fn Recipe.fault(self, request: Request) -> Fault? {
   claim if result is some(fault) {
-    has_fault(self, request, fault)
+    is_first_fault(self, request, fault)
   } else {
     is_faultless(self, request)
   }
@@ -149,11 +166,14 @@ fn Recipe.fault(self, request: Request) -> Fault? {
 
 // Returns the recipe in whole grams.
 pub fn plan(request: Request) -> Recipe fails Rejection {
-  // A target is rejected just when the exact or the rounded recipe has a fault, which is named.
+  // A target is rejected just when the exact or the rounded recipe has a fault.
   spec ideal = exact_recipe(request)
   claim succeeds == (is_faultless(ideal, request) and is_faultless(ideal.rounded(), request))
+
+  // The reason is the exact recipe's first fault, or if it has none, the rounded recipe's.
   claim if fails Rejection { fault, stage, recipe } {
-    has_fault(recipe, request, fault)
+    is_first_fault(recipe, request, fault)
+      and (stage is :rounded) == is_faultless(ideal, request)
       and recipe == if stage is :exact { ideal } else { ideal.rounded() }
   }
 

@@ -73,3 +73,20 @@ test "a fault that only rounding causes is caught" {
   expect planned("0.3 10 65 0.4 45") fails Rejection { fault: :empty_batch, stage: :rounded, .. }
   expect planned("1005 10 100 500 45") fails Rejection { fault: :boiled_dry, stage: :rounded, .. }
 }
+
+fn reason_for(figures: Str) -> (Stage, Fault)? {
+  _ = plan(request_for(figures)) catch rejection { return (rejection.stage, rejection.fault) }
+  none
+}
+
+test "of several faults, the first is the reason" {
+  // Both of these need negative sugar and negative water.
+  expect reason_for("100 50 10 300 45") == (:exact, :too_little_fruit)
+  expect reason_for("100 50 10 300 30") == (:exact, :negative_sugar)
+
+  // This also boils off more water than there is.
+  expect reason_for("1005.4 10 100 500 201.05") == (:rounded, :too_little_fruit)
+
+  // Its batch also rounds to 0 g, but the exact recipe is checked first.
+  expect reason_for("0.1 10 10 0.4 0") == (:exact, :negative_water)
+}
