@@ -34,6 +34,30 @@ pub spec fn Fraction.rounds_to(self, whole: Int) -> Bool {
   if @top >= 0 { -@bottom < 2 * error <= @bottom } else { -@bottom <= 2 * error < @bottom }
 }
 
+// Whether this is at most `halves / 2` from `whole`, on either side.
+pub spec fn Fraction.is_near(self, whole: Int, halves: Int) -> Bool {
+  -halves * @bottom <= 2 * (whole * @bottom - @top) <= halves * @bottom
+}
+
 pub proof fn difference_adds_back(part: Fraction, total: Fraction) {
   claim part.plus(total.minus(part)).equals(total)
+}
+
+// Adding or subtracting a rounded number adds at most a half to the error.
+pub proof fn errors_add(a: Fraction, near_a: Int, halves: Int, b: Fraction, near_b: Int) {
+  require a.bottom > 0, b.bottom > 0, a.is_near(near_a, halves), b.rounds_to(near_b)
+  claim a.plus(b).is_near(near_a + near_b, halves + 1)
+  claim a.minus(b).is_near(near_a - near_b, halves + 1)
+
+  twice_a = 2 * (near_a * a.bottom - a.top)
+  twice_b = 2 * (near_b * b.bottom - b.top)
+  mul_monotonic(twice_a, halves * a.bottom, b.bottom)
+  mul_monotonic(-halves * a.bottom, twice_a, b.bottom)
+  mul_monotonic(twice_b, b.bottom, a.bottom)
+  mul_monotonic(-b.bottom, twice_b, a.bottom)
+}
+
+pub proof fn equals_are_as_near(a: Fraction, b: Fraction, whole: Int, halves: Int) {
+  require a.bottom > 0, b.bottom > 0, a.equals(b), a.is_near(whole, halves)
+  claim b.is_near(whole, halves)
 }

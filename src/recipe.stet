@@ -186,6 +186,9 @@ pub fn plan(request: Request) -> Recipe fails Rejection {
     result.fruit.top() + result.sugar.top() - result.water.top() == result.batch.top()
   }
 
+  // The water takes up the other three's rounding, so it's within 1.5 g of its exact figure.
+  claim if succeeds { value(ideal.water).is_near(result.water.top(), halves: 3) }
+
   // Nobody is told to boil off more water than their fruit holds.
   claim if succeeds {
     not water_in_fruit(result, request).is_below(value(result.water))
@@ -199,8 +202,26 @@ pub fn plan(request: Request) -> Recipe fails Rejection {
     fail Rejection { fault, stage: :rounded, recipe: rounded }
   }
 
+  proof water_stays_close(exact, rounded)
   proof water_comes_from_fruit(rounded, request)
   rounded
+}
+
+proof fn water_stays_close(exact: Recipe, rounded: Recipe) {
+  require adds_up(exact)
+  require value(exact.fruit).rounds_to(rounded.fruit.top())
+  require value(exact.sugar).rounds_to(rounded.sugar.top())
+  require value(exact.batch).rounds_to(rounded.batch.top())
+  require rounded.fruit.top() + rounded.sugar.top() - rounded.water.top() == rounded.batch.top()
+  claim value(exact.water).is_near(rounded.water.top(), halves: 3)
+
+  fruit = rounded.fruit.top()
+  sugar = rounded.sugar.top()
+  mixture = value(exact.fruit).plus(value(exact.sugar))
+  excess = mixture.minus(value(exact.batch))
+  fraction.errors_add(value(exact.fruit), fruit, 1, value(exact.sugar), sugar)
+  fraction.errors_add(mixture, fruit + sugar, 2, value(exact.batch), rounded.batch.top())
+  fraction.equals_are_as_near(excess, value(exact.water), rounded.water.top(), 3)
 }
 
 proof fn water_comes_from_fruit(recipe: Recipe, request: Request) {

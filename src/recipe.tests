@@ -32,6 +32,12 @@ test "a half gram goes up, and the water makes the weights add up" {
   expect planned("1000.5 9.955 65 1500.4 45") == "1001 + 876 - 377 = 1500"
 }
 
+test "the water can be nearly 1.5 g from its exact figure, on either side" {
+  // The exact water is 475.505 g in the first, and 475.489 g in the second.
+  expect planned("1000.5 0 65.012 1500.499 45") == "1001 + 976 - 477 = 1500"
+  expect planned("1000.499 0 65.011 1500.5 45") == "1000 + 975 - 474 = 1501"
+}
+
 test "the sugar comes from the weights as given, and not from their rounding" {
   expect planned("1000 10 65 1500.5 45") == "1000 + 875 - 374 = 1501"
   expect planned("1000 10 65 1501 45") == "1000 + 876 - 375 = 1501"
