@@ -1,4 +1,5 @@
 // Schoolbook fractions, in which the claims state the rules. None of this is built.
+import big
 import ./number { Number }
 
 // `bottom` is positive in every Fraction that's made here.
@@ -20,6 +21,11 @@ pub spec fn Fraction.percent_of(self, whole: Fraction) -> Fraction {
   Fraction { top: @top * whole.top, bottom: 100 * @bottom * whole.bottom }
 }
 
+// `whole` has to be positive.
+pub spec fn Fraction.as_percentage(self, whole: Fraction) -> Fraction {
+  Fraction { top: 100 * @top * whole.bottom, bottom: whole.top * @bottom }
+}
+
 pub spec fn Fraction.equals(self, other: Fraction) -> Bool {
   @top * other.bottom == other.top * @bottom
 }
@@ -32,6 +38,11 @@ pub spec fn Fraction.is_below(self, other: Fraction) -> Bool {
 pub spec fn Fraction.rounds_to(self, whole: Int) -> Bool {
   error = whole * @bottom - @top
   if @top >= 0 { -@bottom < 2 * error <= @bottom } else { -@bottom <= 2 * error < @bottom }
+}
+
+// Whether this is `exact`, rounded to a whole number of steps of `1 / bottom`.
+pub spec fn Fraction.is_rounded_from(self, exact: Fraction, rounding: Round) -> Bool {
+  big.is_rounded_quotient(@top, exact.top * @bottom, exact.bottom, rounding)
 }
 
 // Whether this is at most `halves / 2` from `whole`, on either side.
@@ -60,4 +71,20 @@ pub proof fn errors_add(a: Fraction, near_a: Int, halves: Int, b: Fraction, near
 pub proof fn equals_are_as_near(a: Fraction, b: Fraction, whole: Int, halves: Int) {
   require a.bottom > 0, b.bottom > 0, a.equals(b), a.is_near(whole, halves)
   claim b.is_near(whole, halves)
+}
+
+// Rounding down can't cross a limit that lies on one of its steps.
+pub proof fn floor_keeps_side(shown: Fraction, exact: Fraction, limit: Fraction, scale: Int) {
+  require exact.bottom > 0, limit.bottom > 0, scale > 0, shown.bottom == limit.bottom * scale
+  require shown.is_rounded_from(exact, :floor)
+  claim shown.is_below(limit) == exact.is_below(limit)
+
+  steps = limit.top * scale
+  prove shown.is_below(limit) == (shown.top < steps)
+  prove exact.is_below(limit) == (exact.top * shown.bottom < steps * exact.bottom)
+  if shown.top < steps {
+    mul_monotonic(shown.top + 1, steps, exact.bottom)
+  } else {
+    mul_monotonic(steps, shown.top, exact.bottom)
+  }
 }

@@ -1,15 +1,42 @@
 // Puts a recipe or a rejection into words.
+import big
+import ./fraction { value }
 import ./number { Number }
-import ./recipe { Recipe, Rejection, Request }
+import ./recipe { Recipe, Rejection, Request, has_fault }
 
 // This is rounded down, to at least as many places as the minimum has, so that it looks below the
 // minimum only when it really is.
 fn fruit_content(jam: Recipe, request: Request) -> Number {
-  jam.fruit.as_percentage(jam.batch, max(2, request.min_fruit.places), :floor)
+  require jam.batch.is_positive()
+  spec content = value(jam.fruit).as_percentage(value(jam.batch))
+  claim result.places == max(2, request.min_fruit.places)
+  claim value(result).is_rounded_from(content, :floor)
+
+  // The figure never contradicts the verdict.
+  claim value(result).is_below(value(request.min_fruit))
+    == has_fault(jam, request, :too_little_fruit)
+
+  minimum = request.min_fruit
+  shown = jam.fruit.as_percentage(jam.batch, max(2, minimum.places), :floor)
+  spec extra_places = shown.places - minimum.places
+  proof big.exponents_add(10, minimum.places, extra_places)
+  proof fraction.floor_keeps_side(
+    value(shown),
+    content,
+    value(minimum),
+    big.power(10, extra_places),
+  )
+  shown
 }
 
 // This is rounded away from 0, so that a tiny shortfall doesn't show as 0.00.
-fn shortfall(weight: Number) -> Number { weight.round(2, :up) }
+fn shortfall(weight: Number) -> Number {
+  claim result.places == 2
+  claim value(result).is_rounded_from(value(weight), :up)
+  claim (result.top() < 0) == (weight.top() < 0)
+
+  weight.round(2, :up)
+}
 
 pub fn recipe_text(jam: Recipe, request: Request) -> Text {
   // The sugar never outweighs the batch, nor the water the fruit.
