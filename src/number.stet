@@ -2,6 +2,7 @@
 // built-in Decimal, which fixes both, won't do.
 import big
 import system
+import ./numeral
 
 // The number `units / 10^places`.
 pub data Number { units: big.Integer, places: Size }
@@ -13,6 +14,12 @@ pub spec fn Number.bottom(self) -> Int {
   claim result > 0
 
   big.power(10, @places)
+}
+
+pub spec fn Number.is_spelled(self, text: [u8]) -> Bool {
+  numeral.is_plain_decimal(text)
+    and numeral.units(text) == @top()
+    and numeral.places(text) == @places
 }
 
 pub fn Number.new(whole: Int) -> Number {
@@ -101,15 +108,26 @@ pub Number is Shown, FromText {
 
   // Writes every decimal place, even a zero at the end.
   fn text(self) -> Text {
+    claim @is_spelled(result)
+    claim if @places == 0 { result == signed_decimal(@top()) }
+
     sign = if @is_negative() { "-" } else { "" }
     digits = @units.magnitude.decimal().pad_start(@places + 1, '0')
     if @places == 0 { return "{sign}{digits}" }
     point = digits.size - @places
-    "{sign}{digits[..point]}.{digits[point..]}"
+    written = "{sign}{digits[..point]}.{digits[point..]}"
+    spec unpadded = decimal(@units.magnitude.value())
+    proof decimal_back(@units.magnitude.value())
+    proof numeral.leading_zeros_add_nothing(@places + 1 - unpadded.char_count(), unpadded)
+    prove numeral.digits(written) == digits
+    written
   }
 
   // Reads digits with at most one point among them, after an optional minus sign.
   fn read(text: Str) -> Number? {
+    claim (result is not none) == numeral.is_plain_decimal(text)
+    claim if result is some(number) { number.is_spelled(text) }
+
     (whole, after_point) = text.trim_prefix("-").cut('.')
     fraction = after_point else ""
     magnitude = try big.Nat.parse_decimal("{whole}{fraction}", system.no_limit)
