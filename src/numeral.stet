@@ -30,3 +30,10 @@ pub spec fn units(text: [u8]) -> Int {
 pub proof fn leading_zeros_add_nothing(zeros: Int, rest: [u8]) {
   claim value_of_digits(repeated_byte('0', zeros) + rest, 10) == value_of_digits(rest, 10)
 }
+
+pub proof fn smaller_is_no_longer(small: Int, large: Int) {
+  require 0 <= small <= large
+  claim decimal(small).size <= decimal(large).size
+
+  if small >= 10 { smaller_is_no_longer(small / 10, large / 10) }
+}

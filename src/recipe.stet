@@ -89,6 +89,13 @@ pub spec fn is_in_whole_grams(recipe: Recipe) -> Bool {
     and recipe.batch.places == 0
 }
 
+// What any recipe has to be before it's printed.
+pub spec fn is_cookable(recipe: Recipe, request: Request) -> Bool {
+  is_in_whole_grams(recipe)
+    and is_faultless(recipe, request)
+    and recipe.fruit.top() + recipe.sugar.top() - recipe.water.top() == recipe.batch.top()
+}
+
 // Boils off whatever is needed to leave `batch`.
 fn boil_down(fruit: Number, sugar: Number, batch: Number) -> Recipe {
   claim result.fruit == fruit and result.sugar == sugar and result.batch == batch

@@ -2,12 +2,13 @@
 import big
 import ./fraction { value }
 import ./number { Number }
-import ./recipe { Recipe, Rejection, Request, has_fault }
+import ./numeral
+import ./recipe { Recipe, Rejection, Request, has_fault, is_cookable, is_first_fault }
 
 // This is rounded down, to at least as many places as the minimum has, so that it looks below the
 // minimum only when it really is.
 fn fruit_content(jam: Recipe, request: Request) -> Number {
-  require jam.batch.is_positive()
+  proved require jam.batch.top() > 0
   spec content = value(jam.fruit).as_percentage(value(jam.batch))
   claim result.places == max(2, request.min_fruit.places)
   claim value(result).is_rounded_from(content, :floor)
@@ -38,14 +39,28 @@ fn shortfall(weight: Number) -> Number {
   weight.round(2, :up)
 }
 
+// Callers prove that the weight fits, so the column always lines up.
+fn cell(weight: Number, width: Int) -> Text {
+  proved require weight.places == 0 and weight.top() >= 0
+  proved require decimal(weight.top()).size <= width
+  claim result.char_count() == width and result.ends_with(decimal(weight.top()))
+
+  weight.text().pad_start(width)
+}
+
 pub fn recipe_text(jam: Recipe, request: Request) -> Text {
+  proved require is_cookable(jam, request)
+
   // The sugar never outweighs the batch, nor the water the fruit.
+  proof sugar_fits_in_batch(jam, request)
+  proof numeral.smaller_is_no_longer(jam.sugar.top(), jam.batch.top())
+  proof numeral.smaller_is_no_longer(jam.water.top(), jam.fruit.top())
   width = max(jam.fruit.text().size, jam.batch.text().size)
   """
-    Fruit              {jam.fruit.text().pad_start(width)} g
-    Sugar to add       {jam.sugar.text().pad_start(width)} g
-    Water to boil off  {jam.water.text().pad_start(width)} g
-    Finished batch     {jam.batch.text().pad_start(width)} g
+    Fruit              {cell(jam.fruit, width)} g
+    Sugar to add       {cell(jam.sugar, width)} g
+    Water to boil off  {cell(jam.water, width)} g
+    Finished batch     {cell(jam.batch, width)} g
 
     Actual Brix        {jam.brix(request)} (target {request.target_brix})
     Fruit content      {fruit_content(jam, request)} g per 100 g (minimum {request.min_fruit})
@@ -53,6 +68,8 @@ pub fn recipe_text(jam: Recipe, request: Request) -> Text {
 }
 
 pub fn rejection_text(rejection: Rejection, request: Request) -> Text {
+  proved require is_first_fault(rejection.recipe, request, rejection.fault)
+
   jam = rejection.recipe
   reason = match rejection.fault {
     :empty_batch => "the batch would weigh {jam.batch} g"
@@ -71,4 +88,19 @@ pub fn rejection_text(rejection: Rejection, request: Request) -> Text {
     :exact => reason
     :rounded => "once rounded to whole grams, {reason}"
   }
+}
+
+proof fn sugar_fits_in_batch(jam: Recipe, request: Request) {
+  require is_cookable(jam, request)
+  claim 0 <= jam.sugar.top() <= jam.batch.top() and 0 <= jam.water.top() <= jam.fruit.top()
+
+  prove jam.fruit.bottom() == 1 and jam.sugar.bottom() == 1 and jam.batch.bottom() == 1
+  prove not has_fault(jam, request, :empty_batch) and not has_fault(jam, request, :too_little_fruit)
+  prove jam.fruit.top() >= 0
+  prove not has_fault(jam, request, :negative_sugar)
+    and not has_fault(jam, request, :negative_water)
+  prove not has_fault(jam, request, :boiled_dry)
+
+  mul_nonnegative(request.fruit_brix.top(), jam.fruit.top())
+  prove jam.sugar.top() <= jam.batch.top()
 }
