@@ -24,7 +24,37 @@ Options is cli.Cli {
 
 const rejected_code: u8 = 1
 
+spec fn Options.asks_for(self, request: Request) -> Bool {
+  request.fruit == @fruit
+    and request.fruit_brix == @fruit_brix
+    and request.target_brix == @target_brix
+    and request.batch == @batch
+    and request.min_fruit == @min_fruit
+}
+
 fn main() -> u8 {
+  // What's planned is what was asked for.
+  claim before recipe.plan(planned) {
+    any cli.read<Options>(_, _, _, _, _) returned given { given.asks_for(planned) }
+  }
+
+  // What's worded is that plan's answer, unchanged.
+  claim before report.recipe_text(worded, planned) {
+    any recipe.plan(asked) returned answer { asked == planned and answer == worded }
+  }
+
+  claim before report.rejection_text(worded, planned) {
+    any recipe.plan(asked) failed answer { asked == planned and answer == worded }
+  }
+
+  // A recipe's wording is printed just once, and a rejection prints no recipe.
+  claim before Console.print(printed) {
+    any report.recipe_text(_, _) returned wording { printed == wording }
+  }
+
+  claim if recipe.plan returned _ { Console.print.calls.size == 1 and result == 0 }
+  claim if recipe.plan failed _ { Console.print never called and result == 1 }
+
   options = cli.read<Options>("jam") catch e { return cli.report(e) }
   Options { fruit, fruit_brix, target_brix, batch, min_fruit } = take options
   request = Request { fruit, fruit_brix, target_brix, batch, min_fruit }

@@ -43,19 +43,40 @@ fn shortfall(weight: Number) -> Number {
 fn cell(weight: Number, width: Int) -> Text {
   proved require weight.places == 0 and weight.top() >= 0
   proved require decimal(weight.top()).size <= width
-  claim result.char_count() == width and result.ends_with(decimal(weight.top()))
+  claim result.char_count() == width and result == decimal(weight.top()).pad_start(width, ' ')
 
   weight.text().pad_start(width)
 }
 
+spec fn row(label: [u8], weight: Number, width: Int) -> [u8] {
+  label + decimal(weight.top()).pad_start(width, ' ') + " g\n"
+}
+
 pub fn recipe_text(jam: Recipe, request: Request) -> Text {
   proved require is_cookable(jam, request)
+
+  // Each figure stands beside its own label, and the column is as wide as the longest weight.
+  spec longest = max(
+    max(decimal(jam.fruit.top()).size, decimal(jam.sugar.top()).size),
+    max(decimal(jam.water.top()).size, decimal(jam.batch.top()).size),
+  )
+
+  claim result.starts_with(
+    row("Fruit              ", jam.fruit, longest)
+      + row("Sugar to add       ", jam.sugar, longest)
+      + row("Water to boil off  ", jam.water, longest)
+      + row("Finished batch     ", jam.batch, longest)
+  )
+
+  claim result.contains("Actual Brix        {jam.brix(request)} ")
+  claim result.contains("Fruit content      {fruit_content(jam, request)} g")
 
   // The sugar never outweighs the batch, nor the water the fruit.
   proof sugar_fits_in_batch(jam, request)
   proof numeral.smaller_is_no_longer(jam.sugar.top(), jam.batch.top())
   proof numeral.smaller_is_no_longer(jam.water.top(), jam.fruit.top())
   width = max(jam.fruit.text().size, jam.batch.text().size)
+  prove width == longest
   """
     Fruit              {cell(jam.fruit, width)} g
     Sugar to add       {cell(jam.sugar, width)} g
