@@ -45,7 +45,10 @@ test "a bad or missing figure is named, and exits with 2" with scenarios {
     ("0 10 65 1500 45", "--fruit: has to be more than 0"),
     ("1kg 10 65 1500 45", "--fruit has to be a number, such as 1000 or 9.5"),
     ("1000 -0.1 65 1500 45", "--fruit-brix: has to be from 0 to 100"),
+    ("1000 100.01 65 1500 45", "--fruit-brix: has to be from 0 to 100"),
+    ("1000 10 -0.1 1500 45", "--target-brix: has to be from 0 to 100"),
     ("1000 10 100.01 1500 45", "--target-brix: has to be from 0 to 100"),
+    ("1000 10 65 0 45", "--batch: has to be more than 0"),
     ("1000 10 65 -1500 45", "--batch: has to be more than 0"),
     ("1000 10 65 1500 -1", "--min-fruit: can't be negative"),
     ("1000 10 65 1500", "--min-fruit is needed"),

@@ -39,3 +39,11 @@ sed "s/  */ /g" out | head -n 4 > weights
 printf '%s g\n' "Fruit 1000$zeros" "Sugar to add 875$zeros" "Water to boil off 375$zeros" \
   "Finished batch 1500$zeros" | cmp - weights
 expect_text out 'Actual Brix        65.00 '
+
+# A reason that long has to arrive whole, since its last digit may be all that's wrong.
+minimum="45.$zeros${zeros}1"
+expect_exit 1 "$PROGRAM" --fruit 450 --fruit-brix 10 --target-brix 65 --batch 1000 \
+  --min-fruit "$minimum"
+cmp /dev/null out
+printf '%s %s\n' 'jam: rejected: there would be too little fruit: 450 g in a 1000 g batch is' \
+  "45.$zeros${zeros}0 g per 100 g, and the minimum is $minimum" | cmp - err
