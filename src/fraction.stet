@@ -59,13 +59,6 @@ pub proof fn errors_add(a: Fraction, near_a: Int, halves: Int, b: Fraction, near
   require a.bottom > 0, b.bottom > 0, a.is_near(near_a, halves), b.rounds_to(near_b)
   claim a.plus(b).is_near(near_a + near_b, halves + 1)
   claim a.minus(b).is_near(near_a - near_b, halves + 1)
-
-  twice_a = 2 * (near_a * a.bottom - a.top)
-  twice_b = 2 * (near_b * b.bottom - b.top)
-  mul_monotonic(twice_a, halves * a.bottom, b.bottom)
-  mul_monotonic(-halves * a.bottom, twice_a, b.bottom)
-  mul_monotonic(twice_b, b.bottom, a.bottom)
-  mul_monotonic(-b.bottom, twice_b, a.bottom)
 }
 
 pub proof fn equals_are_as_near(a: Fraction, b: Fraction, whole: Int, halves: Int) {
@@ -78,13 +71,4 @@ pub proof fn floor_keeps_side(shown: Fraction, exact: Fraction, limit: Fraction,
   require exact.bottom > 0, limit.bottom > 0, scale > 0, shown.bottom == limit.bottom * scale
   require shown.is_rounded_from(exact, :floor)
   claim shown.is_below(limit) == exact.is_below(limit)
-
-  steps = limit.top * scale
-  prove shown.is_below(limit) == (shown.top < steps)
-  prove exact.is_below(limit) == (exact.top * shown.bottom < steps * exact.bottom)
-  if shown.top < steps {
-    mul_monotonic(shown.top + 1, steps, exact.bottom)
-  } else {
-    mul_monotonic(steps, shown.top, exact.bottom)
-  }
 }

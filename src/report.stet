@@ -20,7 +20,6 @@ fn fruit_content(jam: Recipe, request: Request) -> Number {
   minimum = request.min_fruit
   shown = jam.fruit.as_percentage(jam.batch, max(2, minimum.places), :floor)
   spec extra_places = shown.places - minimum.places
-  proof big.exponents_add(10, minimum.places, extra_places)
   proof fraction.floor_keeps_side(
     value(shown),
     content,
