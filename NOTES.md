@@ -14,11 +14,13 @@
 3. I never get a recipe with less fruit than my minimum, before or after rounding.
 4. I'm never told to take sugar out, to add water, or to boil off more water than the fruit holds.
 5. My target is only rejected for a reason that's true, and I'm told that reason.
-6. The Brix that I'm shown is that of the rounded recipe, and not just my target repeated.
+6. The Brix and the fruit content that I'm shown are those of the rounded recipe, and not those of
+   the figures that I gave.
 
 ## Other rules
 - Only one reason is given. The exact recipe is checked before the rounded one, and each in this
   order: empty batch, too little fruit, negative sugar, negative water, more water than there is.
+- The four weights are right-aligned, in a column as wide as the longest of them.
 - The actual Brix is shown to the nearest hundredth, with a half going up.
 - The fruit content is shown rounded down, to two places or as many as the minimum has, so it never
   appears on the wrong side of the minimum.

@@ -35,19 +35,44 @@ rejection goes to standard error.
 
 ## What's proved
 
-For figures of any size, whenever the calculation returns an answer:
+These hold for figures of any size, in every run that doesn't crash.
+
+The recipe (src/recipe.stet):
 
 - The exact recipe hits the target Brix and the batch weight exactly. The recipe you get has its
-  fruit, sugar and batch to the nearest gram.
+  fruit, sugar and batch to the nearest gram, and its water within 1.5 g.
 - In whole grams, fruit plus sugar minus water equals the batch.
 - You get no recipe that has too little fruit, negative sugar, negative evaporation, an empty batch
   or a Brix above 100, either before or after rounding. None boils off more water than its fruit
   holds.
-- A target is rejected only if it has one of those faults, and the fault that's chosen is one it has.
-- The actual Brix of a recipe is right to the nearest hundredth.
+- A target is rejected only if it has one of those faults. The fault that's chosen is the exact
+  recipe's first, in the order in NOTES.md, or if that has none, the rounded recipe's first.
+
+What you see (src/number.stet, src/report.stet and src/main.stet):
+
+- Every plain decimal is read as a number, and nothing else is. A number is read and written at its
+  exact value.
+- Once your options are accepted, those same five figures are planned. A recipe is then printed
+  once, with exit code 0. A rejection prints no recipe, and its exit code is 1.
+- Each of a recipe's four weights stands beside its own label, and they line up.
+- A recipe's actual Brix and fruit content are those of its rounded weights. The Brix is right to
+  the nearest hundredth, and the fruit content is rounded down.
+- The figure for the fruit content is below your minimum just when there really is too little fruit.
+- A negative weight is rounded away from zero to two places, so it stays negative.
 
 ## What's only tested
 
-Reading the options and their digits, printing the figures and the reasons, the fruit content and
-the shortfalls that are shown, the exit codes, and that the program doesn't crash. The tests compare
-the whole command with a plain model of the spec, and run it on figures of 130,000 digits.
+- Finding each option on the command line, its range, `--help`, and the message and exit code for a
+  bad option.
+- A rejection's message. Its fault is proved, and so is the rounding of its figures. That the words
+  name that fault, quote the right figures and reach standard error is only tested.
+- The rest of a recipe's text, such as the target and the minimum that it repeats, and that nothing
+  else is written.
+- That the program doesn't crash.
+
+The tests compare all that the command prints with a plain model of the spec, on figures with one
+decimal place. A script runs a recipe and a rejection with figures of 130,000 digits.
+
+## What's checked at run time
+
+Each option is checked against its range as it's read.

@@ -33,7 +33,9 @@ spec fn Options.asks_for(self, request: Request) -> Bool {
 }
 
 fn main() -> u8 {
-  // What's planned is what was asked for.
+  // The options are read, and if they're accepted, they're planned just as they were given.
+  claim cli.read<Options>(_, _, _, _, _) called
+  claim after cli.read<Options>(_, _, _, _, _) returned _ { recipe.plan called }
   claim before recipe.plan(planned) {
     any cli.read<Options>(_, _, _, _, _) returned given { given.asks_for(planned) }
   }
