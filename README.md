@@ -70,8 +70,8 @@ What you see (src/number.stet, src/report.stet and src/main.stet):
   else is written.
 - That the program doesn't crash.
 
-The tests compare all that the command prints with a plain model of the spec, on figures with one
-decimal place. A script runs a recipe and a rejection with figures of 130,000 digits.
+The tests compare all that the command prints with a plain model of the spec, on figures with up to
+three decimal places. A script runs a recipe and a rejection with figures of 130,000 digits.
 
 ## What's checked at run time
 

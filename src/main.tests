@@ -59,21 +59,26 @@ test "a bad or missing figure is named, and exits with 2" with scenarios {
   })
 }
 
-// A plain model of the spec, in Ints, for figures with one decimal place. It gives all that the
-// command prints, and calls none of the program's code.
-type WeightTenths = Int where 1 <= it <= 30_000
-type BrixTenths = Int where 0 <= it <= 1000
-type ContentTenths = Int where 0 <= it <= 1500
+// A plain model of the spec, in Ints, for figures with up to three decimal places. It gives all
+// that the command prints, and calls none of the program's code.
+type WeightThousandths = Int where 1 <= it <= 3_000_000
+type BrixThousandths = Int where 0 <= it <= 100_000
+type ContentThousandths = Int where 0 <= it <= 150_000
 
 data Sample {
-  fruit: WeightTenths,
-  fruit_brix: BrixTenths,
-  target_brix: BrixTenths,
-  batch: WeightTenths,
-  min_fruit: ContentTenths,
+  fruit: WeightThousandths,
+  fruit_brix: BrixThousandths,
+  target_brix: BrixThousandths,
+  batch: WeightThousandths,
+  min_fruit: ContentThousandths,
 }
 
-fn tenths(count: Int) -> Text { "{count / 10}.{count % 10}" }
+// A figure as it's typed, with one, two or three decimal places.
+fn typed(thousandths: Int) -> Text {
+  if thousandths % 100 == 0 { return "{thousandths / 1000}.{thousandths % 1000 / 100}" }
+  if thousandths % 10 == 0 { return hundredths(thousandths / 10) }
+  "{thousandths / 1000}.{(thousandths % 1000).zero_pad(3)}"
+}
 
 fn hundredths(count: Int) -> Text { "{count / 100}.{(count % 100).zero_pad(2)}" }
 
@@ -85,9 +90,16 @@ fn rejected_once_rounded(reason: Str) -> CommandResult {
   rejected("once rounded to whole grams, {reason}")
 }
 
-fn Sample.too_little_fruit(self, fruit: Str, batch: Str, content_hundredths: Int) -> Text {
+// The two weights may be in any one unit.
+fn Sample.content(self, fruit: Int, batch: Int) -> Text {
+  thousandths = 100_000 * fruit / batch
+  two_places = hundredths(thousandths / 10)
+  if @min_fruit % 10 == 0 { two_places } else { "{two_places}{thousandths % 10}" }
+}
+
+fn Sample.too_little_fruit(self, fruit: Str, batch: Str, content: Str) -> Text {
   "there would be too little fruit: {fruit} g in a {batch} g batch is "
-    + "{hundredths(content_hundredths)} g per 100 g, and the minimum is {tenths(@min_fruit)}"
+    + "{content} g per 100 g, and the minimum is {typed(@min_fruit)}"
 }
 
 fn negative_evaporation(batch: Str, shortfall_hundredths: Int) -> Text {
@@ -96,45 +108,45 @@ fn negative_evaporation(batch: Str, shortfall_hundredths: Int) -> Text {
 }
 
 fn Sample.expected(self) -> CommandResult {
-  // These two are in ten-thousandths of a gram.
+  // These two are in hundred-millionths of a gram.
   exact_sugar = @target_brix * @batch - @fruit_brix * @fruit
-  exact_water = @fruit * (1000 - @fruit_brix) - @batch * (1000 - @target_brix)
-  if 1000 * @fruit < @min_fruit * @batch {
-    return rejected(@too_little_fruit(tenths(@fruit), tenths(@batch), 10_000 * @fruit / @batch))
+  exact_water = @fruit * (100_000 - @fruit_brix) - @batch * (100_000 - @target_brix)
+  if 100_000 * @fruit < @min_fruit * @batch {
+    return rejected(@too_little_fruit(typed(@fruit), typed(@batch), @content(@fruit, @batch)))
   }
 
   if exact_sugar < 0 {
-    shortfall = hundredths(exact_sugar.abs().ceil_div(100))
+    shortfall = hundredths(exact_sugar.abs().ceil_div(1_000_000))
     reason = "it would need negative sugar (-{shortfall} g): the fruit alone has more solids "
-      + "than a {tenths(@batch)} g batch at {tenths(@target_brix)} Brix"
+      + "than a {typed(@batch)} g batch at {typed(@target_brix)} Brix"
     return rejected(reason)
   }
 
   if exact_water < 0 {
-    return rejected(negative_evaporation(tenths(@batch), exact_water.abs().ceil_div(100)))
+    return rejected(negative_evaporation(typed(@batch), exact_water.abs().ceil_div(1_000_000)))
   }
 
-  fruit = (@fruit + 5) / 10
-  sugar = (exact_sugar + 5000) / 10_000
-  batch = (@batch + 5) / 10
+  fruit = (@fruit + 500) / 1000
+  sugar = (exact_sugar + 50_000_000) / 100_000_000
+  batch = (@batch + 500) / 1000
   water = fruit + sugar - batch
   if batch == 0 { return rejected_once_rounded("the batch would weigh 0 g") }
-  content_hundredths = 10_000 * fruit / batch
-  if 1000 * fruit < @min_fruit * batch {
-    return rejected_once_rounded(@too_little_fruit("{fruit}", "{batch}", content_hundredths))
+  content = @content(fruit, batch)
+  if 100_000 * fruit < @min_fruit * batch {
+    return rejected_once_rounded(@too_little_fruit("{fruit}", "{batch}", content))
   }
 
   if water < 0 {
     return rejected_once_rounded(negative_evaporation("{batch}", -100 * water))
   }
 
-  if 1000 * water > fruit * (1000 - @fruit_brix) {
+  if 100_000 * water > fruit * (100_000 - @fruit_brix) {
     reason = "it would need {water} g of water boiled off, which is more than the fruit holds"
     return rejected_once_rounded(reason)
   }
 
-  solids_milligrams = fruit * @fruit_brix + 1000 * sugar
-  brix_hundredths = (20 * solids_milligrams + batch) / (2 * batch)
+  brix_thousandths = (fruit * @fruit_brix + 100_000 * sugar) / batch
+  brix = hundredths((brix_thousandths + 5) / 10)
   weights: List<Text> = ["{fruit}", "{sugar}", "{water}", "{batch}"]
   width = weights.map(weight => weight.size).max() else panic("there are four weights")
   stdout = """
@@ -143,8 +155,8 @@ fn Sample.expected(self) -> CommandResult {
     Water to boil off  {weights[2].pad_start(width)} g
     Finished batch     {weights[3].pad_start(width)} g
 
-    Actual Brix        {hundredths(brix_hundredths)} (target {tenths(@target_brix)})
-    Fruit content      {hundredths(content_hundredths)} g per 100 g (minimum {tenths(@min_fruit)})
+    Actual Brix        {brix} (target {typed(@target_brix)})
+    Fruit content      {content} g per 100 g (minimum {typed(@min_fruit)})
 
     """
   CommandResult { stdout }
@@ -152,20 +164,34 @@ fn Sample.expected(self) -> CommandResult {
 
 fn Sample.compare_with_model(self) {
   figures: List<Int> = [@fruit, @fruit_brix, @target_brix, @batch, @min_fruit]
-  expect run_jam(figures.map(tenths).join(" ")) == @expected()
+  expect run_jam(figures.map(typed).join(" ")) == @expected()
+}
+
+// Ties and limits are met far more often by figures with one decimal place.
+fn Sample.in_tenths(self) -> Sample {
+  Sample {
+    fruit: @fruit.round_up(100),
+    fruit_brix: @fruit_brix.round_up(100),
+    target_brix: @target_brix.round_up(100),
+    batch: @batch.round_up(100),
+    min_fruit: @min_fruit.round_up(100),
+  }
 }
 
 test "matches the model" (sample: Sample) with scenarios {
-  with_tool(() => sample.compare_with_model())
+  with_tool(() => {
+    sample.compare_with_model()
+    sample.in_tenths().compare_with_model()
+  })
 }
 
 test "matches the model on tiny batches, where rounding matters most" with scenarios {
   sample = Sample {
-    fruit: each(4, 14, 15, 104),
-    fruit_brix: each(0, 125, 1000),
-    target_brix: each(0, 500, 1000),
-    batch: each(4, 15, 28, 208),
-    min_fruit: each(0, 500),
+    fruit: each(400, 1400, 1500, 10_400),
+    fruit_brix: each(0, 12_500, 100_000),
+    target_brix: each(0, 50_000, 100_000),
+    batch: each(400, 1500, 2800, 20_800),
+    min_fruit: each(0, 50_000),
   }
 
   with_tool(() => sample.compare_with_model())
@@ -173,11 +199,23 @@ test "matches the model on tiny batches, where rounding matters most" with scena
 
 test "matches the model on kitchen batches, where a weight may gain a digit" with scenarios {
   sample = Sample {
-    fruit: each(4504, 9994, 9995),
-    fruit_brix: each(95, 700),
-    target_brix: each(500, 650, 1000),
-    batch: each(9000, 9995, 15_000),
-    min_fruit: 450,
+    fruit: each(450_400, 999_400, 999_500),
+    fruit_brix: each(9500, 70_000),
+    target_brix: each(50_000, 65_000, 100_000),
+    batch: each(900_000, 999_500, 1_500_000),
+    min_fruit: 45_000,
+  }
+
+  with_tool(() => sample.compare_with_model())
+}
+
+test "matches the model where every decimal place has to be quoted" with scenarios {
+  sample = Sample {
+    fruit: each(1, 450_125, 1_000_125),
+    fruit_brix: 9125,
+    target_brix: each(5125, 65_125),
+    batch: each(1, 1_000_375, 2_500_375),
+    min_fruit: each(15_125, 45_125),
   }
 
   with_tool(() => sample.compare_with_model())
