@@ -48,10 +48,11 @@ The recipe (src/recipe.stet):
 - A target is rejected only if it has one of those faults. The fault that's chosen is the exact
   recipe's first, in the order in NOTES.md, or if that has none, the rounded recipe's first.
 
-What you see (src/number.stet, src/report.stet and src/main.stet):
+What you type and see:
 
 - Every plain decimal is read as a number, and nothing else is. A number is read and written at its
   exact value.
+- The checks on a weight, a Brix and a minimum allow just the ranges in the table above.
 - Once your options are accepted, those same five figures are planned. A recipe is then printed
   once, with exit code 0. A rejection prints no recipe, and its exit code is 1.
 - Each of a recipe's four weights stands beside its own label, and they line up.
@@ -62,8 +63,8 @@ What you see (src/number.stet, src/report.stet and src/main.stet):
 
 ## What's only tested
 
-- Finding each option on the command line, its range, `--help`, and the message and exit code for a
-  bad option.
+- Finding each option on the command line and giving it the right check, `--help`, and the message
+  and exit code for a bad option.
 - A rejection's message. Its fault is proved, and so is the rounding of its figures. That the words
   name that fault, quote the right figures and reach standard error is only tested.
 - The rest of a recipe's text, such as the target and the minimum that it repeats, and that nothing

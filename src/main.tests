@@ -36,7 +36,8 @@ test "a rejection prints only its reason, and exits with 1" with scenarios {
 }
 
 test "the ends of each range are allowed, and so is a minimum above 100" with scenarios {
-  figures = each("100 0 0 50 0", "100 100 100 100 100", "1200 10 65 1000 120")
+  figures =
+    each("100 0 0 50 0", "100 100 100 100 100", "1200 10 65 1000 120", "100000 0 50 10 1000000")
   with_tool(() => { expect run_jam(figures).exit_code == 0 })
 }
 
@@ -46,8 +47,10 @@ test "a bad or missing figure is named, and exits with 2" with scenarios {
     ("1kg 10 65 1500 45", "--fruit has to be a number, such as 1000 or 9.5"),
     ("1000 -0.1 65 1500 45", "--fruit-brix: has to be from 0 to 100"),
     ("1000 100.01 65 1500 45", "--fruit-brix: has to be from 0 to 100"),
+    ("1000 100.000000000000000000001 65 1500 45", "--fruit-brix: has to be from 0 to 100"),
     ("1000 10 -0.1 1500 45", "--target-brix: has to be from 0 to 100"),
     ("1000 10 100.01 1500 45", "--target-brix: has to be from 0 to 100"),
+    ("1000 10 100.000000000000000000001 1500 45", "--target-brix: has to be from 0 to 100"),
     ("1000 10 65 0 45", "--batch: has to be more than 0"),
     ("1000 10 65 -1500 45", "--batch: has to be more than 0"),
     ("1000 10 65 1500 -1", "--min-fruit: can't be negative"),

@@ -11,6 +11,13 @@ pub type Brix = Number
 // Grams of fruit used per 100 g of jam. Boiling can take this above 100.
 pub type FruitContent = Number where not it.is_negative(), "can't be negative"
 
+// These three take every number in README.md's ranges, and no other.
+pub proof fn ranges_are_as_stated(figure: Number) {
+  claim (Weight.of(figure) is not none) == (figure.top() > 0)
+  claim (Brix.of(figure) is not none) == (0 <= figure.top() <= 100 * figure.bottom())
+  claim (FruitContent.of(figure) is not none) == (figure.top() >= 0)
+}
+
 pub data Request {
   fruit: Weight,
   fruit_brix: Brix,
