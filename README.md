@@ -54,7 +54,8 @@ What you type and see:
   exact value.
 - The checks on a weight, a Brix and a minimum allow just the ranges in the table above.
 - Once your options are accepted, those same five figures are planned. A recipe is then printed
-  once, with exit code 0. A rejection prints no recipe, and its exit code is 1.
+  once, with nothing else on standard output, and exit code 0. A rejection prints nothing there. Its
+  whole message is reported once, and its exit code is 1.
 - Each of a recipe's four weights stands beside its own label, and they line up.
 - A recipe's actual Brix and fruit content are those of its rounded weights. The Brix is right to
   the nearest hundredth, and the fruit content is rounded down.
@@ -66,9 +67,8 @@ What you type and see:
 - Finding each option on the command line and giving it the right check, `--help`, and the message
   and exit code for a bad option.
 - A rejection's message. Its fault is proved, and so is the rounding of its figures. That the words
-  name that fault, quote the right figures and reach standard error is only tested.
-- The rest of a recipe's text, such as the target and the minimum that it repeats, and that nothing
-  else is written.
+  name that fault and quote the right figures is only tested.
+- The rest of a recipe's text, such as the target and the minimum that it repeats.
 - That the program doesn't crash.
 
 The tests compare all that the command prints with a plain model of the spec, on figures with up to

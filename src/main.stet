@@ -57,6 +57,20 @@ fn main() -> u8 {
   claim if recipe.plan returned _ { Console.print.calls.size == 1 and result == 0 }
   claim if recipe.plan failed _ { Console.print never called and result == 1 }
 
+  // Nothing else reaches standard output.
+  claim not recipe.plan returned _
+    or any report.recipe_text(_, _) returned wording { io.printed() == "{wording}\n".bytes }
+
+  claim if recipe.plan failed _ { io.printed() is some(printed) and printed.is_empty() }
+
+  // A rejection's wording is reported whole, and just once.
+  claim io.report.calls.size == if recipe.plan failed _ { 1 } else { 0 }
+  claim before io.report(_, line) {
+    any report.rejection_text(_, _) returned reason {
+      line == "jam: rejected: {system.unquoted_line(reason)}"
+    }
+  }
+
   options = cli.read<Options>("jam") catch e { return cli.report(e) }
   Options { fruit, fruit_brix, target_brix, batch, min_fruit } = take options
   request = Request { fruit, fruit_brix, target_brix, batch, min_fruit }

@@ -47,3 +47,11 @@ expect_exit 1 "$PROGRAM" --fruit 450 --fruit-brix 10 --target-brix 65 --batch 10
 cmp /dev/null out
 printf '%s %s\n' 'jam: rejected: there would be too little fruit: 450 g in a 1000 g batch is' \
   "45.$zeros${zeros}0 g per 100 g, and the minimum is $minimum" | cmp - err
+
+# The longest reason quotes four such figures.
+fruit="1.$zeros${zeros}1"
+batch="100.$zeros${zeros}1"
+expect_exit 1 "$PROGRAM" --fruit "$fruit" --fruit-brix 10 --target-brix 65 --batch "$batch" \
+  --min-fruit "$minimum"
+printf '%s %s\n' "jam: rejected: there would be too little fruit: $fruit g in a $batch g batch is" \
+  "1.$zeros${zeros}0 g per 100 g, and the minimum is $minimum" | cmp - err
