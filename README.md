@@ -60,15 +60,16 @@ What you type and see:
 - A recipe's actual Brix and fruit content are those of its rounded weights. The Brix is right to
   the nearest hundredth, and the fruit content is rounded down.
 - The figure for the fruit content is below your minimum just when there really is too little fruit.
+- A rejection's message names its fault and quotes the figure that shows it. If the fault is the
+  rounded recipe's, it says so first.
 - A negative weight is rounded away from zero to two places, so it stays negative.
 
 ## What's only tested
 
 - Finding each option on the command line and giving it the right check, `--help`, and the message
   and exit code for a bad option.
-- A rejection's message. Its fault is proved, and so is the rounding of its figures. That the words
-  name that fault and quote the right figures is only tested.
-- The rest of a recipe's text, such as the target and the minimum that it repeats.
+- The rest of the words in a recipe or a rejection, and the figures that they repeat, such as your
+  target and your minimum.
 - That the program doesn't crash.
 
 The tests compare all that the command prints with a plain model of the spec, on figures with up to

@@ -3,7 +3,7 @@ import big
 import ./fraction { value }
 import ./number { Number }
 import ./numeral
-import ./recipe { Recipe, Rejection, Request, has_fault, is_cookable, is_first_fault }
+import ./recipe { Fault, Recipe, Rejection, Request, has_fault, is_cookable, is_first_fault }
 
 // This is rounded down, to at least as many places as the minimum has, so that it looks below the
 // minimum only when it really is.
@@ -87,11 +87,22 @@ pub fn recipe_text(jam: Recipe, request: Request) -> Text {
     """
 }
 
-pub fn rejection_text(rejection: Rejection, request: Request) -> Text {
-  proved require is_first_fault(rejection.recipe, request, rejection.fault)
+fn fault_text(fault: Fault, jam: Recipe, request: Request) -> Text {
+  proved require is_first_fault(jam, request, fault)
 
-  jam = rejection.recipe
-  reason = match rejection.fault {
+  // The words name the fault, with the figure that shows it.
+  claim match fault {
+    :empty_batch => result.contains("would weigh {jam.batch} g")
+    :too_little_fruit => result.contains("too little fruit")
+      and result.contains("{fruit_content(jam, request)} g per 100 g")
+    :negative_sugar =>
+      result.contains("negative sugar") and result.contains("({shortfall(jam.sugar)} g)")
+    :negative_water =>
+      result.contains("negative evaporation") and result.contains("({shortfall(jam.water)} g)")
+    :boiled_dry => result.contains("{jam.water} g of water boiled off")
+  }
+
+  match fault {
     :empty_batch => "the batch would weigh {jam.batch} g"
     :too_little_fruit =>
       "there would be too little fruit: {jam.fruit} g in a {jam.batch} g batch is "
@@ -103,7 +114,20 @@ pub fn rejection_text(rejection: Rejection, request: Request) -> Text {
     :boiled_dry =>
       "it would need {jam.water} g of water boiled off, which is more than the fruit holds"
   }
+}
 
+pub fn rejection_text(rejection: Rejection, request: Request) -> Text {
+  proved require is_first_fault(rejection.recipe, request, rejection.fault)
+
+  // The fault's words are given whole, and follow a mention of rounding just when it's to blame.
+  spec words = fault_text(rejection.fault, rejection.recipe, request)
+  claim if rejection.stage is :exact {
+    result == words
+  } else {
+    result.starts_with("once rounded") and result.ends_with(words)
+  }
+
+  reason = fault_text(rejection.fault, rejection.recipe, request)
   match rejection.stage {
     :exact => reason
     :rounded => "once rounded to whole grams, {reason}"
