@@ -64,13 +64,16 @@ What you type and see:
   rounded recipe's, it says so first.
 - A negative weight is rounded away from zero to two places, so it stays negative.
 
+No options can crash it, apart from the three ways that are only tested, below.
+
 ## What's only tested
 
 - Finding each option on the command line and giving it the right check, `--help`, and the message
   and exit code for a bad option.
 - The rest of the words in a recipe or a rejection, and the figures that they repeat, such as your
   target and your minimum.
-- That the program doesn't crash.
+- That long figures don't use up the memory or the stack, or overflow a count of decimal places
+  when they're added or multiplied.
 
 The tests compare all that the command prints with a plain model of the spec, on figures with up to
 three decimal places. A script runs a recipe and a rejection with figures of 130,000 digits.

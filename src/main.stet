@@ -2,6 +2,7 @@
 import cli
 import io
 import system
+import ./number { Number }
 import ./recipe { Brix, FruitContent, Request, Weight }
 import ./report
 
@@ -70,6 +71,10 @@ fn main() -> u8 {
       line == "jam: rejected: {system.unquoted_line(reason)}"
     }
   }
+
+  // The two methods add counts of decimal places, which only overflow past 2^56. The recursion is
+  // big's, on long numbers, and test/run.sh tries the longest.
+  claim never panics except [Number.plus, Number.percent_of, "deep recursion"]
 
   options = cli.read<Options>("jam") catch e { return cli.report(e) }
   Options { fruit, fruit_brix, target_brix, batch, min_fruit } = take options
