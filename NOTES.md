@@ -7,6 +7,11 @@
 - The spec doesn't mention two more ways in which rounding can spoil a recipe. The batch can round
   to 0 g, which has no Brix, and a target near 100 Brix can round to boiling off more water than the
   fruit holds. Both are rejected, since nobody could cook them.
+- Should fruit that rounds to 0 g be rejected too? With a minimum of 0, 0.4 g of fruit at 10 Brix for
+  a 10 g batch at 99 Brix gives a recipe that's all sugar. It's allowed, since the user supplies
+  every limit.
+- Should an option that's given twice be refused? Today only its last value is read, so someone with
+  two fruits who types `--fruit 500 --fruit 700` gets a recipe for 700 g, with no warning.
 
 ## Rules that must always hold
 1. The fruit plus the sugar minus the water that I'm shown is the batch weight that I'm shown.

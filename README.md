@@ -31,11 +31,12 @@ The fruit, sugar and batch are rounded to the nearest gram, with a half going up
 whatever makes them add up, so it can be up to 1.5 g from its exact figure.
 
 The exit code is 0 for a recipe, 1 for a rejected target and 2 for a bad or missing option. A
-rejection goes to standard error.
+rejection goes to standard error. If the recipe can't be written, as on a full disk, the exit code
+is 101.
 
 ## What's proved
 
-These hold for figures of any size, in every run that doesn't crash.
+These hold for figures of any size, in every run that doesn't crash or lose its output.
 
 The recipe (src/recipe.stet):
 
@@ -69,7 +70,7 @@ No options can crash it, apart from the three ways that are only tested, below.
 ## What's only tested
 
 - Finding each option on the command line and giving it the right check, `--help`, and the message
-  and exit code for a bad option.
+  and exit code for a bad option or lost output.
 - The rest of the words in a recipe or a rejection, and the figures that they repeat, such as your
   target and your minimum.
 - That long figures don't use up the memory or the stack, or overflow a count of decimal places

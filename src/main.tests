@@ -62,6 +62,30 @@ test "a bad or missing figure is named, and exits with 2" with scenarios {
   })
 }
 
+test "the help says what each option is" with scenarios {
+  stdout = """
+    usage: jam [options]
+    Works out how much sugar to add and how much water to boil off for a batch of jam.
+      --fruit GRAMS       the weight of the fruit (required)
+      --fruit-brix BRIX   the fruit's Brix, from 0 to 100 (required)
+      --target-brix BRIX  the Brix wanted in the finished jam, from 0 to 100 (required)
+      --batch GRAMS       the finished weight wanted (required)
+      --min-fruit GRAMS   the least fruit allowed per 100 g of finished jam (required)
+      -h, --help
+
+    """
+  with_tool(() => { expect run_command("--help") == CommandResult { stdout } })
+}
+
+test "of a repeated option, only the last value is read" with scenarios {
+  earlier = each("--fruit 500", "--min-fruit 99", "--min-fruit lots")
+  options = "--fruit 1000 --fruit-brix 9.5 --target-brix 65 --batch 1500 --min-fruit 45"
+  with_tool(() => {
+    repeated = run_command("{earlier} {options}")
+    expect repeated.exit_code == 0 and repeated == run_command(options)
+  })
+}
+
 // A plain model of the spec, in Ints, for figures with up to three decimal places. It gives all
 // that the command prints, and calls none of the program's code.
 type WeightThousandths = Int where 1 <= it <= 3_000_000

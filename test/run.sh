@@ -31,6 +31,11 @@ expect_text err '--fruit is needed'
 expect_exit 0 "$PROGRAM" --help
 expect_text out '--min-fruit GRAMS'
 
+# A recipe that couldn't be written mustn't pass for a success or a rejection.
+expect_exit 101 sh -c '"$@" > /dev/full' sh \
+  "$PROGRAM" --fruit 1000 --fruit-brix 9.5 --target-brix 65 --batch 1500 --min-fruit 45
+expect_text err "couldn't write"
+
 # Figures have no limit of their own, so try them at about the longest argument that Linux allows.
 zeros=$(printf '%065000d' 0)
 expect_exit 0 "$PROGRAM" --fruit "1000$zeros.${zeros}1" --fruit-brix "10.$zeros${zeros}1" \
