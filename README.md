@@ -65,7 +65,8 @@ What you type and see:
   rounded recipe's, it says so first.
 - A negative weight is rounded away from zero to two places, so it stays negative.
 
-No options can crash it, apart from the three ways that are only tested, below.
+No options can crash it, except by using up its memory or stack, or inside `Number.plus` or
+`Number.percent_of`.
 
 ## What's only tested
 
@@ -73,8 +74,8 @@ No options can crash it, apart from the three ways that are only tested, below.
   and exit code for a bad option or lost output.
 - The rest of the words in a recipe or a rejection, and the figures that they repeat, such as your
   target and your minimum.
-- That long figures don't use up the memory or the stack, or overflow a count of decimal places
-  when they're added or multiplied.
+- That long figures don't use up the memory or the stack, or overflow the counts of decimal places
+  that those two functions add.
 
 The tests compare all that the command prints with a plain model of the spec, on figures with up to
 three decimal places. A script runs a recipe and a rejection with figures of 130,000 digits.
