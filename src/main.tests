@@ -77,12 +77,26 @@ test "the help says what each option is" with scenarios {
   with_tool(() => { expect run_command("--help") == CommandResult { stdout } })
 }
 
-test "of a repeated option, only the last value is read" with scenarios {
-  earlier = each("--fruit 500", "--min-fruit 99", "--min-fruit lots")
-  options = "--fruit 1000 --fruit-brix 9.5 --target-brix 65 --batch 1500 --min-fruit 45"
+fn given_twice(option: Str) -> CommandResult {
+  CommandResult { exit_code: 2, stderr: "jam: {option} was given twice (see --help)\n" }
+}
+
+test "a repeated option is named, and exits with 2" with scenarios {
+  (option, start) = each(
+    ("--fruit", "--fruit 500 --fruit-brix 8 --fruit 700 --fruit-brix 12 --batch 1500"),
+    ("--fruit", "--fruit abc --fruit 700 --fruit-brix 12 --batch 1500"),
+    ("--batch", "--batch=1500 --fruit 1000 --fruit-brix 9.5 --batch 1500"),
+    ("--min-fruit", "--min-fruit 35 --fruit 400 --fruit-brix 10 --batch 1000"),
+  )
   with_tool(() => {
-    repeated = run_command("{earlier} {options}")
-    expect repeated.exit_code == 0 and repeated == run_command(options)
+    expect run_command("{start} --target-brix 65 --min-fruit 45") == given_twice(option)
+  })
+}
+
+test "a second minimum can't let a jam through that the first forbids" with scenarios {
+  options = "--min-fruit 45 --fruit 400 --fruit-brix 10 --target-brix 65 --batch 1000"
+  with_tool(() => {
+    expect run_command("{options} --min-fruit 35") == given_twice("--min-fruit")
   })
 }
 
