@@ -100,6 +100,64 @@ test "a second minimum can't let a jam through that the first forbids" with scen
   })
 }
 
+// The figures are those of a recipe that works.
+table OptionName | flag: Str       | figure: Str {
+  fruit          | "--fruit"       | "1000"
+  fruit_brix     | "--fruit-brix"  | "9.5"
+  target_brix    | "--target-brix" | "65"
+  batch          | "--batch"       | "1500"
+  min_fruit      | "--min-fruit"   | "45"
+}
+
+// Options stand on the command line in order of `place`.
+data Style { place: u8, is_joined: Bool }
+data Extra { option: OptionName, figure: ExtraFigure, style: Style }
+type ExtraFigure = same | different | out_of_range | not_a_number
+
+fn Style.write(self, option: OptionName, figure: Str) -> (u8, Text) {
+  (@place, if @is_joined { "{option.flag}={figure}" } else { "{option.flag} {figure}" })
+}
+
+// Gives each option once, with the extras among them.
+fn command_line(styles: [Style; 5], extras: [Extra]) -> Text {
+  var options = OptionName.all.map(option => styles[Int(option)].write(option, option.figure))
+  for extra in extras {
+    figure = match extra.figure {
+      :same => extra.option.figure
+      :different => "50"
+      :out_of_range => "-1"
+      :not_a_number => "lots"
+    }
+
+    options.push(extra.style.write(extra.option, figure))
+  }
+
+  options.sorted_by(((place, _)) => place).map(((_, words)) => words).join(" ")
+}
+
+test "five figures are used however they're given, and any more are refused" (
+  styles: [Style; 5],
+  extras: List<Extra>,
+) with scenarios {
+  with_tool(() => {
+    expect run_command(command_line(styles, [])) == run_jam("1000 9.5 65 1500 45")
+    for count in 1..=extras.size {
+      answer = run_command(command_line(styles, extras[..count]))
+      expect extras[..count].any(extra => answer == given_twice(extra.option.flag))
+    }
+  })
+}
+
+test "a figure that belongs to no option is refused" with scenarios {
+  stray = each("700", "-700", "-- 700", "-- --fruit 700")
+  start = "--fruit 1000 --fruit-brix 9.5 --target-brix 65 --batch 1500"
+  line = each("{start} --min-fruit 45 {stray}", "{start} {stray} --min-fruit 45")
+  stderr = "jam: it doesn't take any operands (see --help)\n"
+  with_tool(() => {
+    expect run_command(line) == CommandResult { exit_code: 2, stderr }
+  })
+}
+
 // A plain model of the spec, in Ints, for figures with up to three decimal places. It gives all
 // that the command prints, and calls none of the program's code.
 type WeightThousandths = Int where 1 <= it <= 3_000_000
