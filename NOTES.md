@@ -10,8 +10,6 @@
 - Should fruit that rounds to 0 g be rejected too? With a minimum of 0, 0.4 g of fruit at 10 Brix for
   a 10 g batch at 99 Brix gives a recipe that's all sugar. It's allowed, since the user supplies
   every limit.
-- Should an option that's given twice be refused? Today only its last value is read, so someone with
-  two fruits who types `--fruit 500 --fruit 700` gets a recipe for 700 g, with no warning.
 
 ## Rules that must always hold
 1. The fruit plus the sugar minus the water that I'm shown is the batch weight that I'm shown.
@@ -21,10 +19,13 @@
 5. My target is only rejected for a reason that's true, and I'm told that reason.
 6. The Brix and the fruit content that I'm shown are those of the rounded recipe, and not those of
    the figures that I gave.
+7. No figure that I give is ever silently ignored.
 
 ## Other rules
 - Only one reason is given. The exact recipe is checked before the rounded one, and each in this
   order: empty batch, too little fruit, negative sugar, negative water, more water than there is.
+- `--help` prints the help and plans nothing, whatever follows it. An option that has already been
+  repeated by then is refused instead, as an unknown one is.
 - The four weights are right-aligned, in a column as wide as the longest of them.
 - The actual Brix is shown to the nearest hundredth, with a half going up.
 - The fruit content is shown rounded down, to two places or as many as the minimum has, so it never

@@ -17,7 +17,8 @@ Build it with `stet release -o out/jam`, and then:
     $ out/jam --fruit 1000 --fruit-brix 9.5 --target-brix 65 --batch 2500 --min-fruit 45
     jam: rejected: there would be too little fruit: 1000 g in a 2500 g batch is 40.00 g per 100 g, and the minimum is 45
 
-All five options are required. Each is a plain decimal, with as many digits as you like.
+All five options are required, and one that's given more than once is refused, even with the same
+value. Each is a plain decimal, with as many digits as you like.
 
 | Option | What it is | Range |
 |-|-|-|
@@ -30,8 +31,8 @@ All five options are required. Each is a plain decimal, with as many digits as y
 The fruit, sugar and batch are rounded to the nearest gram, with a half going up. The water is
 whatever makes them add up, so it can be up to 1.5 g from its exact figure.
 
-The exit code is 0 for a recipe, 1 for a rejected target and 2 for a bad or missing option. A
-rejection goes to standard error. If the recipe can't be written, as on a full disk, the exit code
+The exit code is 0 for a recipe, 1 for a rejected target and 2 for a bad, repeated or missing option.
+A rejection goes to standard error. If the recipe can't be written, as on a full disk, the exit code
 is 101.
 
 ## What's proved
@@ -72,6 +73,8 @@ No options can crash it, except by using up its memory or stack, or inside `Numb
 
 - Finding each option on the command line and giving it the right check, `--help`, and the message
   and exit code for a bad option or lost output.
+- That no figure is silently ignored: a repeated option is refused, and so is a figure with no
+  option.
 - The rest of the words in a recipe or a rejection, and the figures that they repeat, such as your
   target and your minimum.
 - That long figures don't use up the memory or the stack, or overflow the counts of decimal places

@@ -76,7 +76,7 @@ fn main() -> u8 {
   // big's, on long numbers, and test/run.sh tries the longest.
   claim never panics except [Number.plus, Number.percent_of, "deep recursion"]
 
-  options = cli.read<Options>("jam") catch e { return cli.report(e) }
+  options = cli.read<Options>("jam", reject_repeats: true) catch e { return cli.report(e) }
   Options { fruit, fruit_brix, target_brix, batch, min_fruit } = take options
   request = Request { fruit, fruit_brix, target_brix, batch, min_fruit }
 

@@ -100,6 +100,13 @@ test "a second minimum can't let a jam through that the first forbids" with scen
   })
 }
 
+test "of a repeat and a request for help, the first is answered" with scenarios {
+  with_tool(() => {
+    expect run_command("--fruit 500 --fruit 700 --help") == given_twice("--fruit")
+    expect run_command("--fruit 500 --help --fruit 700") == run_command("--help")
+  })
+}
+
 // The figures are those of a recipe that works.
 table OptionName | flag: Str       | figure: Str {
   fruit          | "--fruit"       | "1000"

@@ -28,6 +28,11 @@ expect_text err 'too little fruit'
 expect_exit 2 "$PROGRAM"
 expect_text err '--fruit is needed'
 
+expect_exit 2 "$PROGRAM" --batch=1500 --fruit 1000 --fruit-brix 9.5 --target-brix 65 --batch 1500 \
+  --min-fruit 45
+cmp /dev/null out
+expect_text err '--batch was given twice'
+
 expect_exit 0 "$PROGRAM" --help
 expect_text out '--min-fruit GRAMS'
 
