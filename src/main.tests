@@ -35,6 +35,43 @@ test "a rejection prints only its reason, and exits with 1" with scenarios {
   })
 }
 
+test "fruit that rounds to 0 g is rejected, even with no minimum" with scenarios {
+  fruit = each("0.4", "0.499999999999999999999", "0.2")
+  stderr = "jam: rejected: once rounded to whole grams, there would be no fruit\n"
+  with_tool(() => {
+    expect run_jam("{fruit} 10 99 10 0") == CommandResult { exit_code: 1, stderr }
+  })
+}
+
+test "half a gram of fruit rounds up, and is enough" with scenarios {
+  stdout = """
+    Fruit               1 g
+    Sugar to add        9 g
+    Water to boil off   0 g
+    Finished batch     10 g
+
+    Actual Brix        91.00 (target 96)
+    Fruit content      10.00 g per 100 g (minimum 0)
+
+    """
+  with_tool(() => {
+    expect run_jam("0.5 10 96 9.5 0") == CommandResult { stdout }
+  })
+}
+
+test "any other reason comes before having no fruit" with scenarios {
+  (figures, reason) = each(
+    ("0.4 10 65 0.4 0", "the batch would weigh 0 g"),
+    ("0.49 10 99 10 1", "there would be too little fruit: 0 g in a 10 g batch"),
+    ("0.4 10 65 0.6 0", "it would need negative evaporation (-1.00 g)"),
+  )
+  with_tool(() => {
+    answer = run_jam(figures)
+    expect answer.exit_code == 1 and answer.stdout == ""
+    expect answer.stderr.starts_with("jam: rejected: once rounded to whole grams, {reason}")
+  })
+}
+
 test "the ends of each range are allowed, and so is a minimum above 100" with scenarios {
   figures =
     each("100 0 0 50 0", "100 100 100 100 100", "1200 10 65 1000 120", "100000 0 50 10 1000000")
