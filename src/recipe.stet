@@ -100,6 +100,7 @@ pub spec fn is_in_whole_grams(recipe: Recipe) -> Bool {
 pub spec fn is_cookable(recipe: Recipe, request: Request) -> Bool {
   is_in_whole_grams(recipe)
     and is_faultless(recipe, request)
+    and recipe.fruit.top() >= 1
     and recipe.fruit.top() + recipe.sugar.top() - recipe.water.top() == recipe.batch.top()
 }
 
@@ -202,6 +203,9 @@ pub fn plan(request: Request) -> Recipe fails Rejection {
 
   // The water takes up the other three's rounding, so it's within 1.5 g of its exact figure.
   claim if succeeds { value(ideal.water).is_near(result.water.top(), halves: 3) }
+
+  // There's at least a gram of fruit, whatever the minimum is.
+  claim if succeeds { result.fruit.top() >= 1 }
 
   // Nobody is told to boil off more water than their fruit holds.
   claim if succeeds {
