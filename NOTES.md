@@ -7,9 +7,6 @@
 - The spec doesn't mention two more ways in which rounding can spoil a recipe. The batch can round
   to 0 g, which has no Brix, and a target near 100 Brix can round to boiling off more water than the
   fruit holds. Both are rejected, since nobody could cook them.
-- Should fruit that rounds to 0 g be rejected too? With a minimum of 0, 0.4 g of fruit at 10 Brix for
-  a 10 g batch at 99 Brix gives a recipe that's all sugar. It's allowed, since the user supplies
-  every limit.
 
 ## Rules that must always hold
 1. The fruit plus the sugar minus the water that I'm shown is the batch weight that I'm shown.
@@ -20,10 +17,12 @@
 6. The Brix and the fruit content that I'm shown are those of the rounded recipe, and not those of
    the figures that I gave.
 7. No figure that I give is ever silently ignored.
+8. Every recipe that I'm shown has at least 1 g of fruit, whatever my minimum is.
 
 ## Other rules
 - Only one reason is given. The exact recipe is checked before the rounded one, and each in this
-  order: empty batch, too little fruit, negative sugar, negative water, more water than there is.
+  order: empty batch, too little fruit, negative sugar, negative water, more water than there is, no
+  fruit.
 - `--help` prints the help and plans nothing, whatever follows it. An option that has already been
   repeated by then is refused instead, as an unknown one is.
 - The four weights are right-aligned, in a column as wide as the longest of them.

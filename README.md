@@ -44,9 +44,9 @@ The recipe (src/recipe.stet):
 - The exact recipe hits the target Brix and the batch weight exactly. The recipe you get has its
   fruit, sugar and batch to the nearest gram, and its water within 1.5 g.
 - In whole grams, fruit plus sugar minus water equals the batch.
-- You get no recipe that has too little fruit, negative sugar, negative evaporation, an empty batch
-  or a Brix above 100, either before or after rounding. None boils off more water than its fruit
-  holds.
+- You get no recipe that has no fruit or too little, negative sugar, negative evaporation, an empty
+  batch or a Brix above 100, either before or after rounding. Each has at least 1 g of fruit,
+  whatever your minimum is, and none boils off more water than its fruit holds.
 - A target is rejected only if it has one of those faults. The fault that's chosen is the exact
   recipe's first, in the order in NOTES.md, or if that has none, the rounded recipe's first.
 
@@ -62,8 +62,8 @@ What you type and see:
 - A recipe's actual Brix and fruit content are those of its rounded weights. The Brix is right to
   the nearest hundredth, and the fruit content is rounded down.
 - The figure for the fruit content is below your minimum just when there really is too little fruit.
-- A rejection's message names its fault and quotes the figure that shows it. If the fault is the
-  rounded recipe's, it says so first.
+- A rejection's message names its fault and, unless that's having no fruit, quotes the figure that
+  shows it. If the fault is the rounded recipe's, it says so first.
 - A negative weight is rounded away from zero to two places, so it stays negative.
 
 No options can crash it, except by using up its memory or stack, or inside `Number.plus` or

@@ -288,6 +288,8 @@ fn Sample.expected(self) -> CommandResult {
     return rejected_once_rounded(reason)
   }
 
+  if fruit == 0 { return rejected_once_rounded("there would be no fruit") }
+
   brix_thousandths = (fruit * @fruit_brix + 100_000 * sugar) / batch
   brix = hundredths((brix_thousandths + 5) / 10)
   weights: List<Text> = ["{fruit}", "{sugar}", "{water}", "{batch}"]
@@ -335,6 +337,18 @@ test "matches the model on tiny batches, where rounding matters most" with scena
     target_brix: each(0, 50_000, 100_000),
     batch: each(400, 1500, 2800, 20_800),
     min_fruit: each(0, 50_000),
+  }
+
+  with_tool(() => sample.compare_with_model())
+}
+
+test "matches the model on about half a gram of fruit" with scenarios {
+  sample = Sample {
+    fruit: each(1, 499, 500),
+    fruit_brix: each(0, 100_000),
+    target_brix: each(65_000, 96_000, 100_000),
+    batch: each(600, 9500, 10_000),
+    min_fruit: each(0, 1),
   }
 
   with_tool(() => sample.compare_with_model())

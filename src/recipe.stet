@@ -35,6 +35,7 @@ pub type Fault =
   | negative_sugar
   | negative_water
   | boiled_dry  // It would boil off more water than there is.
+  | no_fruit
 
 pub type Stage = exact | rounded
 
@@ -65,6 +66,7 @@ pub spec fn has_fault(recipe: Recipe, request: Request, fault: Fault) -> Bool {
     :negative_sugar => recipe.sugar.top() < 0
     :negative_water => recipe.water.top() < 0
     :boiled_dry => value(recipe.batch).is_below(solids_in(recipe, request))
+    :no_fruit => recipe.fruit.top() <= 0
   }
 }
 
@@ -80,6 +82,7 @@ pub spec fn rank(fault: Fault) -> Int {
     :negative_sugar => 3
     :negative_water => 4
     :boiled_dry => 5
+    :no_fruit => 6
   }
 }
 
@@ -176,6 +179,7 @@ fn Recipe.fault(self, request: Request) -> Fault? {
   if @sugar.is_negative() { return :negative_sugar }
   if @water.is_negative() { return :negative_water }
   if @batch.is_below(@solids(request)) { return :boiled_dry }
+  if not @fruit.is_positive() { return :no_fruit }
   none
 }
 

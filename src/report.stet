@@ -90,7 +90,7 @@ pub fn recipe_text(jam: Recipe, request: Request) -> Text {
 fn fault_text(fault: Fault, jam: Recipe, request: Request) -> Text {
   proved require is_first_fault(jam, request, fault)
 
-  // The words name the fault, with the figure that shows it.
+  // The words name the fault, with any figure that shows it.
   claim match fault {
     :empty_batch => result.contains("would weigh {jam.batch} g")
     :too_little_fruit => result.contains("too little fruit")
@@ -100,6 +100,7 @@ fn fault_text(fault: Fault, jam: Recipe, request: Request) -> Text {
     :negative_water =>
       result.contains("negative evaporation") and result.contains("({shortfall(jam.water)} g)")
     :boiled_dry => result.contains("{jam.water} g of water boiled off")
+    :no_fruit => result.contains("no fruit")
   }
 
   match fault {
@@ -113,6 +114,7 @@ fn fault_text(fault: Fault, jam: Recipe, request: Request) -> Text {
       + "the fruit and sugar together weigh less than the {jam.batch} g batch"
     :boiled_dry =>
       "it would need {jam.water} g of water boiled off, which is more than the fruit holds"
+    :no_fruit => "there would be no fruit"
   }
 }
 

@@ -58,6 +58,12 @@ cmp /dev/null out
 printf '%s %s\n' 'jam: rejected: there would be too little fruit: 450 g in a 1000 g batch is' \
   "45.$zeros${zeros}0 g per 100 g, and the minimum is $minimum" | cmp - err
 
+# Fruit that misses half a gram by its last digit still rounds to none.
+expect_exit 1 "$PROGRAM" --fruit "0.4$(echo "$zeros$zeros" | tr 0 9)" --fruit-brix 10 \
+  --target-brix 99 --batch 10 --min-fruit 0
+cmp /dev/null out
+echo 'jam: rejected: once rounded to whole grams, there would be no fruit' | cmp - err
+
 # The longest reason quotes four such figures.
 fruit="1.$zeros${zeros}1"
 batch="100.$zeros${zeros}1"
