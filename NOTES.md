@@ -1,12 +1,7 @@
 # Notes
 
 ## Open questions
-- Should a target that works exactly, but fails once rounded, be nudged by a gram until it works?
-  We read "that check has to hold for the rounded recipe too" as no: it's rejected, and the reason
-  says that rounding caused it.
-- The spec doesn't mention two more ways in which rounding can spoil a recipe. The batch can round
-  to 0 g, which has no Brix, and a target near 100 Brix can round to boiling off more water than the
-  fruit holds. Both are rejected, since nobody could cook them.
+None.
 
 ## Rules that must always hold
 1. The fruit plus the sugar minus the water that I'm shown is the batch weight that I'm shown.
@@ -20,6 +15,10 @@
 8. Every recipe that I'm shown has at least 1 g of fruit, whatever my minimum is.
 
 ## Other rules
+- A target that works exactly, but fails once rounded, is rejected, and the reason says that
+  rounding caused it. It's never nudged by a gram.
+- A batch that rounds to 0 g is rejected, and so is a rounded recipe that boils off more water than
+  the fruit holds.
 - Only one reason is given. The exact recipe is checked before the rounded one, and each in this
   order: empty batch, too little fruit, negative sugar, negative water, more water than there is, no
   fruit.
