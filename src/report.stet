@@ -140,12 +140,8 @@ proof fn sugar_fits_in_batch(jam: Recipe, request: Request) {
   require is_cookable(jam, request)
   claim 0 <= jam.sugar.top() <= jam.batch.top() and 0 <= jam.water.top() <= jam.fruit.top()
 
-  prove jam.fruit.bottom() == 1 and jam.sugar.bottom() == 1 and jam.batch.bottom() == 1
   prove not has_fault(jam, request, :empty_batch) and not has_fault(jam, request, :too_little_fruit)
   prove jam.fruit.top() >= 0
-  prove not has_fault(jam, request, :negative_sugar)
-    and not has_fault(jam, request, :negative_water)
-  prove not has_fault(jam, request, :boiled_dry)
 
   mul_nonnegative(request.fruit_brix.top(), jam.fruit.top())
   prove jam.sugar.top() <= jam.batch.top()
