@@ -13,6 +13,10 @@ None.
    the figures that I gave.
 7. No figure that I give is ever silently ignored.
 8. Every recipe that I'm shown has at least 1 g of fruit, whatever my minimum is.
+9. `max` gives me a batch that works, and no larger one does, counting in whole grams, or in whole
+   jars if I gave a jar. A batch works if typing it as `--batch` gets a recipe.
+10. A rejection's ending is true: every whole-gram batch that it offers works, and no other does.
+11. The full jars and what's over add up to the batch that I'm shown.
 
 ## Other rules
 - A target that works exactly, but fails once rounded, is rejected, and the reason says that
@@ -22,6 +26,14 @@ None.
 - Only one reason is given. The exact recipe is checked before the rounded one, and each in this
   order: empty batch, too little fruit, negative sugar, negative water, more water than there is, no
   fruit.
+- Every rejection ends with the whole-gram batches that would work: from the smallest to the
+  largest, from the smallest with no upper end, or none. That never depends on `--batch` or `--jar`.
+- `--batch max` is rejected if there's no largest batch, even with a jar. Otherwise it's rejected if
+  no batch that works is a whole number of jars, at least one.
+- "Limited by" goes by the one reason that a batch one gram larger would be given, or one jar larger
+  if there's a jar.
+- A jar is a whole number of grams, 1 or more, and is shown with no decimal places. It never changes
+  a batch that's given as a number.
 - `--help` prints the help and plans nothing, whatever follows it. An option that has already been
   repeated by then is refused instead, as an unknown one is.
 - The four weights are right-aligned, in a column as wide as the longest of them.
