@@ -1,11 +1,11 @@
 import ./number { Number }
-import ./recipe { Request }
+import ./recipe { Request, Weight }
 
 pub fn parsed(text: Str) -> Number { Number.read(text) else panic("the test has a bad number") }
 
 // Reads "FRUIT FRUIT_BRIX TARGET_BRIX BATCH MIN_FRUIT".
-pub fn request_for(figures: Str) -> Request {
+pub fn request_for(figures: Str) -> (Request, Weight) {
   [fruit, fruit_brix, target_brix, batch, min_fruit] =
     figures.words().map(word => parsed(word)) else panic("a request has five figures")
-  Request { fruit, fruit_brix, target_brix, batch, min_fruit }
+  (Request { fruit, fruit_brix, target_brix, min_fruit }, batch)
 }

@@ -25,11 +25,11 @@ Options is cli.Cli {
 
 const rejected_code: u8 = 1
 
-spec fn Options.asks_for(self, request: Request) -> Bool {
+spec fn Options.asks_for(self, request: Request, batch: Weight) -> Bool {
   request.fruit == @fruit
     and request.fruit_brix == @fruit_brix
     and request.target_brix == @target_brix
-    and request.batch == @batch
+    and batch == @batch
     and request.min_fruit == @min_fruit
 }
 
@@ -37,17 +37,17 @@ fn main() -> u8 {
   // The options are read, and if they're accepted, they're planned just as they were given.
   claim cli.read<Options>(_, _, _, _, _) called
   claim after cli.read<Options>(_, _, _, _, _) returned _ { recipe.plan called }
-  claim before recipe.plan(planned) {
-    any cli.read<Options>(_, _, _, _, _) returned given { given.asks_for(planned) }
+  claim before recipe.plan(planned, weight) {
+    any cli.read<Options>(_, _, _, _, _) returned given { given.asks_for(planned, weight) }
   }
 
   // What's worded is that plan's answer, unchanged.
   claim before report.recipe_text(worded, planned) {
-    any recipe.plan(asked) returned answer { asked == planned and answer == worded }
+    any recipe.plan(asked, _) returned answer { asked == planned and answer == worded }
   }
 
   claim before report.rejection_text(worded, planned) {
-    any recipe.plan(asked) failed answer { asked == planned and answer == worded }
+    any recipe.plan(asked, _) failed answer { asked == planned and answer == worded }
   }
 
   // A recipe's wording is printed just once, and a rejection prints no recipe.
@@ -78,9 +78,9 @@ fn main() -> u8 {
 
   options = cli.read<Options>("jam", reject_repeats: true) catch e { return cli.report(e) }
   Options { fruit, fruit_brix, target_brix, batch, min_fruit } = take options
-  request = Request { fruit, fruit_brix, target_brix, batch, min_fruit }
+  request = Request { fruit, fruit_brix, target_brix, min_fruit }
 
-  jam = recipe.plan(request) catch rejection {
+  jam = recipe.plan(request, batch) catch rejection {
     reason = report.rejection_text(rejection, request)
     return io.report(rejected_code, "jam: rejected: {system.unquoted_line(reason)}")
   }

@@ -18,13 +18,8 @@ pub proof fn ranges_are_as_stated(figure: Number) {
   claim (FruitContent.of(figure) is not none) == (figure.top() >= 0)
 }
 
-pub data Request {
-  fruit: Weight,
-  fruit_brix: Brix,
-  target_brix: Brix,
-  batch: Weight,
-  min_fruit: FruitContent,
-}
+// All that a maker asks for but the batch weight, so that one request can be tried at any weight.
+pub data Request { fruit: Weight, fruit_brix: Brix, target_brix: Brix, min_fruit: FruitContent }
 
 // `sugar` is added, and `water` is boiled off.
 pub data Recipe { fruit: Number, sugar: Number, water: Number, batch: Number }
@@ -116,16 +111,15 @@ fn boil_down(fruit: Number, sugar: Number, batch: Number) -> Recipe {
 }
 
 // The one recipe that hits the target exactly. Its sugar and water may be negative.
-fn exact_recipe(request: Request) -> Recipe {
-  claim result.fruit == request.fruit and result.batch == request.batch
-  claim solids_in(result, request)
-    .equals(value(request.target_brix).percent_of(value(request.batch)))
+fn exact_recipe(request: Request, batch: Weight) -> Recipe {
+  claim result.fruit == request.fruit and result.batch == batch
+  claim solids_in(result, request).equals(value(request.target_brix).percent_of(value(batch)))
   claim adds_up(result)
 
-  solids_wanted = request.target_brix.percent_of(request.batch)
+  solids_wanted = request.target_brix.percent_of(batch)
   fruit_solids = request.fruit_brix.percent_of(request.fruit)
   proof fraction.difference_adds_back(value(fruit_solids), value(solids_wanted))
-  boil_down(request.fruit, solids_wanted.minus(fruit_solids), request.batch)
+  boil_down(request.fruit, solids_wanted.minus(fruit_solids), batch)
 }
 
 fn nearest_gram(weight: Number) -> Number {
@@ -184,9 +178,9 @@ fn Recipe.fault(self, request: Request) -> Fault? {
 }
 
 // Returns the recipe in whole grams.
-pub fn plan(request: Request) -> Recipe fails Rejection {
+pub fn plan(request: Request, batch: Weight) -> Recipe fails Rejection {
   // A target is rejected just when the exact or the rounded recipe has a fault.
-  spec ideal = exact_recipe(request)
+  spec ideal = exact_recipe(request, batch)
   claim succeeds == (is_faultless(ideal, request) and is_faultless(ideal.rounded(), request))
 
   // The reason is the exact recipe's first fault, or if it has none, the rounded recipe's.
@@ -200,7 +194,7 @@ pub fn plan(request: Request) -> Recipe fails Rejection {
   claim if succeeds { is_in_whole_grams(result) and is_faultless(result, request) }
   claim if succeeds { value(request.fruit).rounds_to(result.fruit.top()) }
   claim if succeeds { value(ideal.sugar).rounds_to(result.sugar.top()) }
-  claim if succeeds { value(request.batch).rounds_to(result.batch.top()) }
+  claim if succeeds { value(batch).rounds_to(result.batch.top()) }
   claim if succeeds {
     result.fruit.top() + result.sugar.top() - result.water.top() == result.batch.top()
   }
@@ -216,7 +210,7 @@ pub fn plan(request: Request) -> Recipe fails Rejection {
     not water_in_fruit(result, request).is_below(value(result.water))
   }
 
-  exact = exact_recipe(request)
+  exact = exact_recipe(request, batch)
   if exact.fault(request) is some(fault) { fail Rejection { fault, stage: :exact, recipe: exact } }
 
   rounded = exact.rounded()

@@ -1,12 +1,13 @@
 import ./helpers { request_for }
 
 fn exact_fault(figures: Str) -> Fault? {
-  request = request_for(figures)
-  exact_recipe(request).fault(request)
+  (request, batch) = request_for(figures)
+  exact_recipe(request, batch).fault(request)
 }
 
 test "the exact recipe keeps every decimal place" {
-  exact = exact_recipe(request_for("1000.5 9.5 65 1501 45"))
+  (request, batch) = request_for("1000.5 9.5 65 1501 45")
+  exact = exact_recipe(request, batch)
   expect exact.sugar.text().without_trailing_zeros() == "880.6025"
   expect exact.water.text().without_trailing_zeros() == "380.1025"
 }
@@ -21,7 +22,8 @@ test "each limit may be met, but not passed by a hair" {
 }
 
 fn planned(figures: Str) -> Text {
-  recipe = plan(request_for(figures))
+  (request, batch) = request_for(figures)
+  recipe = plan(request, batch)
   "{recipe.fruit} + {recipe.sugar} - {recipe.water} = {recipe.batch}"
 }
 
@@ -81,7 +83,8 @@ test "a fault that only rounding causes is caught" {
 }
 
 fn reason_for(figures: Str) -> (Stage, Fault)? {
-  _ = plan(request_for(figures)) catch rejection { return (rejection.stage, rejection.fault) }
+  (request, batch) = request_for(figures)
+  _ = plan(request, batch) catch rejection { return (rejection.stage, rejection.fault) }
   none
 }
 

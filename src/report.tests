@@ -1,8 +1,8 @@
 import ./helpers { request_for }
 
 fn answer(figures: Str) -> Text {
-  request = request_for(figures)
-  jam = recipe.plan(request) catch rejection { return rejection_text(rejection, request) }
+  (request, batch) = request_for(figures)
+  jam = recipe.plan(request, batch) catch rejection { return rejection_text(rejection, request) }
   recipe_text(jam, request)
 }
 
