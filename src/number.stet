@@ -28,7 +28,7 @@ pub fn Number.new(whole: Int) -> Number {
   Number { units: big.Integer.from_int(whole), places: 0 }
 }
 
-fn shifted(units: big.Integer, places: Size) -> big.Integer {
+pub fn shifted(units: big.Integer, places: Size) -> big.Integer {
   claim result.value() == units.value() * big.power(10, places)
 
   units.mul(big.Integer.from_int(10).pow(places))

@@ -122,7 +122,7 @@ fn exact_recipe(request: Request, batch: Weight) -> Recipe {
   boil_down(request.fruit, solids_wanted.minus(fruit_solids), batch)
 }
 
-fn nearest_gram(weight: Number) -> Number {
+pub fn nearest_gram(weight: Number) -> Number {
   claim result.places == 0 and result.bottom() == 1
   claim value(weight).rounds_to(result.top())
 

@@ -1,0 +1,74 @@
+// Finds all the whole-gram batches that get a recipe. There can be far too many to try, but each of
+// recipe.plan's checks is a single limit on the batch's weight, so they form one unbroken range.
+import big
+import ./number { Number }
+import ./recipe { Request }
+
+// Every whole number of grams from `smallest` to `largest`, which is none if there's no upper end.
+pub data Range { smallest: big.Integer, largest: big.Integer? }
+
+// A batch passes if `rate` times its grams is at most `room`. Either may be 0 or negative.
+data Check { rate: big.Integer, room: big.Integer }
+
+// Passes a batch if `percent` of it is at most `weight`.
+fn at_most(percent: Number, weight: Number) -> Check {
+  Check {
+    rate: number.shifted(percent.units, weight.places),
+    room: number.shifted(weight.units.mul_int(100), percent.places),
+  }
+}
+
+fn at_least(percent: Number, weight: Number) -> Check {
+  Check { rate, room } = at_most(percent, weight)
+  Check { rate: rate.neg(), room: room.neg() }
+}
+
+fn more_than(percent: Number, weight: Number) -> Check {
+  Check { rate, room } = at_least(percent, weight)
+  Check { rate, room: room.sub_int(1) }
+}
+
+// Returns the batches that pass `check`, or none if none of them does.
+fn Range.passing(self, check: Check) -> Range? {
+  if check.rate.is_zero() {
+    return if check.room.sign() < 0 { none } else { self }
+  }
+
+  var range = self
+  rounding: Round = if check.rate.sign() > 0 { :floor } else { :ceiling }
+  edge = check.room.div_rounded(check.rate, rounding) else panic("the rate isn't 0")
+  if check.rate.sign() < 0 {
+    if edge.compare(@smallest) > 0 { range.smallest = edge }
+  } else if not (@largest is some(largest) and largest.compare(edge) <= 0) {
+    range.largest = edge
+  }
+
+  if range.largest is some(largest) and largest.compare(range.smallest) < 0 { return none }
+  range
+}
+
+// Returns none if no whole-gram batch works.
+pub fn working(request: Request) -> Range? {
+  fruit = recipe.nearest_gram(request.fruit)
+  if not fruit.is_positive() { return none }
+
+  solids = request.fruit_brix.percent_of(request.fruit)
+  water_percent = Number(100).minus(request.target_brix)
+  var range = Range { smallest: big.Integer.from_int(1), largest: none }
+
+  // The exact recipe needs enough fruit, and neither negative sugar nor negative evaporation.
+  range = try range.passing(at_most(request.min_fruit, request.fruit))
+  range = try range.passing(at_least(request.target_brix, solids))
+  range = try range.passing(at_most(water_percent, request.fruit.minus(solids)))
+
+  // Once rounded, it still needs enough fruit. Its evaporation can't turn negative, since the batch
+  // is already whole, and the fruit and sugar together lose less than a gram.
+  range = try range.passing(at_most(request.min_fruit, fruit))
+
+  // It mustn't boil dry either, so the rounded sugar has to leave whole grams enough for the
+  // fruit's solids. The exact sugar leaves `solids` and the jam's water, and may go up by a half
+  // gram.
+  whole_solids = request.fruit_brix.percent_of(fruit).round(0, :ceiling)
+  half_gram = Number(50).percent_of(Number(1))
+  range.passing(more_than(water_percent, whole_solids.minus(solids).minus(half_gram)))
+}
