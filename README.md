@@ -15,7 +15,7 @@ Build it with `stet release -o out/jam`, and then:
     Fruit content      66.66 g per 100 g (minimum 45)
 
     $ out/jam --fruit 1000 --fruit-brix 9.5 --target-brix 65 --batch 2500 --min-fruit 45
-    jam: rejected: there would be too little fruit: 1000 g in a 2500 g batch is 40.00 g per 100 g, and the minimum is 45
+    jam: rejected: there would be too little fruit: 1000 g in a 2500 g batch is 40.00 g per 100 g, and the minimum is 45; whole-gram batches from 147 g to 2222 g would work
 
 All five options are required, and one that's given more than once is refused, even with the same
 value. Each is a plain decimal, with as many digits as you like.
@@ -30,6 +30,13 @@ value. Each is a plain decimal, with as many digits as you like.
 
 The fruit, sugar and batch are rounded to the nearest gram, with a half going up. The water is
 whatever makes them add up, so it can be up to 1.5 g from its exact figure.
+
+A whole-gram batch *works* if giving it as `--batch` gets a recipe, with the same other four figures.
+Every rejection ends with all the batches that work, in one of three ways:
+
+    ; whole-gram batches from 308 g to 5222 g would work
+    ; whole-gram batches of 95 g or more would work
+    ; no whole-gram batch would work
 
 The exit code is 0 for a recipe, 1 for a rejected target and 2 for a bad, repeated or missing option.
 A rejection goes to standard error. If the recipe can't be written, as on a full disk, the exit code

@@ -29,7 +29,7 @@ fn more_than(percent: Number, weight: Number) -> Check {
 }
 
 // Returns the batches that pass `check`, or none if none of them does.
-fn Range.passing(self, check: Check) -> Range? {
+fn Range.passing(take self, check: Check) -> Range? {
   if check.rate.is_zero() {
     return if check.room.sign() < 0 { none } else { self }
   }

@@ -2,6 +2,7 @@
 import cli
 import io
 import system
+import ./batches
 import ./number { Number }
 import ./recipe { Brix, FruitContent, Request, Weight }
 import ./report
@@ -68,8 +69,15 @@ fn main() -> u8 {
   claim io.report.calls.size == if recipe.plan failed _ { 1 } else { 0 }
   claim before io.report(_, line) {
     any report.rejection_text(_, _) returned reason {
-      line == "jam: rejected: {system.unquoted_line(reason)}"
+      any report.ending_text(_) returned ending {
+        line == "jam: rejected: {system.unquoted_line(reason)}; {system.unquoted_line(ending)}"
+      }
     }
+  }
+
+  // Its ending gives the batches that work for that same request.
+  claim before report.ending_text(worded) {
+    any recipe.plan(asked, _) failed _ { worded == batches.working(asked) }
   }
 
   // The two methods add counts of decimal places, which only overflow past 2^56. The recursion is
@@ -82,7 +90,11 @@ fn main() -> u8 {
 
   jam = recipe.plan(request, batch) catch rejection {
     reason = report.rejection_text(rejection, request)
-    return io.report(rejected_code, "jam: rejected: {system.unquoted_line(reason)}")
+    ending = report.ending_text(batches.working(request))
+    return io.report(
+      rejected_code,
+      "jam: rejected: {system.unquoted_line(reason)}; {system.unquoted_line(ending)}",
+    )
   }
 
   Console.print(report.recipe_text(jam, request))

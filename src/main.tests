@@ -29,15 +29,39 @@ test "a recipe goes to standard output" with scenarios {
 
 test "a rejection prints only its reason, and exits with 1" with scenarios {
   stderr = "jam: rejected: there would be too little fruit: "
-    + "1000 g in a 2500 g batch is 40.00 g per 100 g, and the minimum is 45\n"
+    + "1000 g in a 2500 g batch is 40.00 g per 100 g, and the minimum is 45; "
+    + "whole-gram batches from 147 g to 2222 g would work\n"
   with_tool(() => {
     expect run_jam("1000 9.5 65 2500 45") == CommandResult { exit_code: 1, stderr }
   })
 }
 
+test "a rejection ends with the batches that would work, whichever was asked for" with scenarios {
+  (start, minimum, ending) = each(
+    ("2350 8.5 65", "45", "whole-gram batches from 308 g to 5222 g would work"),
+    ("100 50 50", "0", "whole-gram batches from 100 g to 100 g would work"),
+    ("1000 70 65", "0", "no whole-gram batch would work"),
+  )
+  batch = each("0.1", "99.5", "5440")
+  with_tool(() => {
+    answer = run_jam("{start} {batch} {minimum}")
+    expect answer.exit_code == 1 and answer.stdout == ""
+    expect answer.stderr.ends_with("; {ending}\n")
+  })
+}
+
+test "a rejection says so if the batches that would work have no upper end" with scenarios {
+  stderr = "jam: rejected: it would need negative sugar (-1.00 g): the fruit alone has more solids "
+    + "than a 94 g batch at 100 Brix; whole-gram batches of 95 g or more would work\n"
+  with_tool(() => {
+    expect run_jam("1000 9.5 100 94 0") == CommandResult { exit_code: 1, stderr }
+  })
+}
+
 test "fruit that rounds to 0 g is rejected, even with no minimum" with scenarios {
   fruit = each("0.4", "0.499999999999999999999", "0.2")
-  stderr = "jam: rejected: once rounded to whole grams, there would be no fruit\n"
+  stderr = "jam: rejected: once rounded to whole grams, there would be no fruit; "
+    + "no whole-gram batch would work\n"
   with_tool(() => {
     expect run_jam("{fruit} 10 99 10 0") == CommandResult { exit_code: 1, stderr }
   })
@@ -225,12 +249,12 @@ fn typed(thousandths: Int) -> Text {
 
 fn hundredths(count: Int) -> Text { "{count / 100}.{(count % 100).zero_pad(2)}" }
 
-fn rejected(reason: Str) -> CommandResult {
-  CommandResult { exit_code: 1, stderr: "jam: rejected: {reason}\n" }
-}
+type Outcome = recipe(Text) | rejected(Text)
 
-fn rejected_once_rounded(reason: Str) -> CommandResult {
-  rejected("once rounded to whole grams, {reason}")
+fn Outcome.blames(self, words: Str) -> Bool { self is :rejected(reason) and reason.contains(words) }
+
+fn rejected_once_rounded(reason: Str) -> Outcome {
+  :rejected("once rounded to whole grams, {reason}")
 }
 
 // The two weights may be in any one unit.
@@ -250,28 +274,29 @@ fn negative_evaporation(batch: Str, shortfall_hundredths: Int) -> Text {
     + "the fruit and sugar together weigh less than the {batch} g batch"
 }
 
-fn Sample.expected(self) -> CommandResult {
+// `wanted` is the batch, in thousandths of a gram.
+fn Sample.outcome(self, wanted: Int) -> Outcome {
   // These two are in hundred-millionths of a gram.
-  exact_sugar = @target_brix * @batch - @fruit_brix * @fruit
-  exact_water = @fruit * (100_000 - @fruit_brix) - @batch * (100_000 - @target_brix)
-  if 100_000 * @fruit < @min_fruit * @batch {
-    return rejected(@too_little_fruit(typed(@fruit), typed(@batch), @content(@fruit, @batch)))
+  exact_sugar = @target_brix * wanted - @fruit_brix * @fruit
+  exact_water = @fruit * (100_000 - @fruit_brix) - wanted * (100_000 - @target_brix)
+  if 100_000 * @fruit < @min_fruit * wanted {
+    return :rejected(@too_little_fruit(typed(@fruit), typed(wanted), @content(@fruit, wanted)))
   }
 
   if exact_sugar < 0 {
     shortfall = hundredths(exact_sugar.abs().ceil_div(1_000_000))
     reason = "it would need negative sugar (-{shortfall} g): the fruit alone has more solids "
-      + "than a {typed(@batch)} g batch at {typed(@target_brix)} Brix"
-    return rejected(reason)
+      + "than a {typed(wanted)} g batch at {typed(@target_brix)} Brix"
+    return :rejected(reason)
   }
 
   if exact_water < 0 {
-    return rejected(negative_evaporation(typed(@batch), exact_water.abs().ceil_div(1_000_000)))
+    return :rejected(negative_evaporation(typed(wanted), exact_water.abs().ceil_div(1_000_000)))
   }
 
   fruit = (@fruit + 500) / 1000
   sugar = (exact_sugar + 50_000_000) / 100_000_000
-  batch = (@batch + 500) / 1000
+  batch = (wanted + 500) / 1000
   water = fruit + sugar - batch
   if batch == 0 { return rejected_once_rounded("the batch would weigh 0 g") }
   content = @content(fruit, batch)
@@ -294,7 +319,7 @@ fn Sample.expected(self) -> CommandResult {
   brix = hundredths((brix_thousandths + 5) / 10)
   weights: List<Text> = ["{fruit}", "{sugar}", "{water}", "{batch}"]
   width = weights.map(weight => weight.size).max() else panic("there are four weights")
-  stdout = """
+  lines = """
     Fruit              {weights[0].pad_start(width)} g
     Sugar to add       {weights[1].pad_start(width)} g
     Water to boil off  {weights[2].pad_start(width)} g
@@ -304,7 +329,53 @@ fn Sample.expected(self) -> CommandResult {
     Fruit content      {content} g per 100 g (minimum {typed(@min_fruit)})
 
     """
-  CommandResult { stdout }
+  :recipe(lines)
+}
+
+// No sample's smallest or largest batch is as many grams as this.
+const endless = 1_000_000_000
+
+// The first whole-gram batch that `is_reached` holds for, or else `endless`. This search takes the
+// batches that work to have no gaps, and batches.tests tries each one to check that.
+fn Sample.first_batch(self, is_reached: fn(Outcome) -> Bool) -> Int {
+  var low = 1, high = endless
+  while low < high {
+    middle = (low + high) / 2
+    if is_reached(@outcome(1000 * middle)) { high = middle } else { low = middle + 1 }
+  }
+
+  low
+}
+
+// The smallest and the largest batch that work.
+fn Sample.working(self) -> (Int, Int?)? {
+  smallest = @first_batch(
+    outcome => not outcome.blames("negative sugar")
+      and not outcome.blames("more than the fruit holds")
+  )
+  if @outcome(1000 * smallest) is :rejected(_) { return none }
+  too_large = @first_batch(
+    outcome => outcome.blames("too little fruit") or outcome.blames("negative evaporation")
+  )
+  (smallest, if too_large == endless { none } else { too_large - 1 })
+}
+
+fn Sample.rejected(self, reason: Str) -> CommandResult {
+  ending = match @working() {
+    none => "no whole-gram batch would work"
+    some((smallest, none)) => "whole-gram batches of {smallest} g or more would work"
+    some((smallest, some(largest))) =>
+      "whole-gram batches from {smallest} g to {largest} g would work"
+  }
+
+  CommandResult { exit_code: 1, stderr: "jam: rejected: {reason}; {ending}\n" }
+}
+
+fn Sample.expected(self) -> CommandResult {
+  match @outcome(@batch) {
+    :recipe(stdout) => CommandResult { stdout }
+    :rejected(reason) => @rejected(reason)
+  }
 }
 
 fn Sample.compare_with_model(self) {

@@ -1,5 +1,6 @@
 // Puts a recipe or a rejection into words.
 import big
+import ./batches { Range }
 import ./fraction { value }
 import ./number { Number }
 import ./numeral
@@ -134,6 +135,13 @@ pub fn rejection_text(rejection: Rejection, request: Request) -> Text {
     :exact => reason
     :rounded => "once rounded to whole grams, {reason}"
   }
+}
+
+// Every rejection ends with this.
+pub fn ending_text(working: Range?) -> Text {
+  range = working else return "no whole-gram batch would work"
+  largest = range.largest else return "whole-gram batches of {range.smallest} g or more would work"
+  "whole-gram batches from {range.smallest} g to {largest} g would work"
 }
 
 proof fn sugar_fits_in_batch(jam: Recipe, request: Request) {

@@ -55,19 +55,22 @@ minimum="45.$zeros${zeros}1"
 expect_exit 1 "$PROGRAM" --fruit 450 --fruit-brix 10 --target-brix 65 --batch 1000 \
   --min-fruit "$minimum"
 cmp /dev/null out
-printf '%s %s\n' 'jam: rejected: there would be too little fruit: 450 g in a 1000 g batch is' \
-  "45.$zeros${zeros}0 g per 100 g, and the minimum is $minimum" | cmp - err
+printf '%s %s %s\n' 'jam: rejected: there would be too little fruit: 450 g in a 1000 g batch is' \
+  "45.$zeros${zeros}0 g per 100 g, and the minimum is $minimum;" \
+  'whole-gram batches from 70 g to 999 g would work' | cmp - err
 
 # Fruit that misses half a gram by its last digit still rounds to none.
 expect_exit 1 "$PROGRAM" --fruit "0.4$(echo "$zeros$zeros" | tr 0 9)" --fruit-brix 10 \
   --target-brix 99 --batch 10 --min-fruit 0
 cmp /dev/null out
-echo 'jam: rejected: once rounded to whole grams, there would be no fruit' | cmp - err
+echo 'jam: rejected: once rounded to whole grams, there would be no fruit;' \
+  'no whole-gram batch would work' | cmp - err
 
 # The longest reason quotes four such figures.
 fruit="1.$zeros${zeros}1"
 batch="100.$zeros${zeros}1"
 expect_exit 1 "$PROGRAM" --fruit "$fruit" --fruit-brix 10 --target-brix 65 --batch "$batch" \
   --min-fruit "$minimum"
-printf '%s %s\n' "jam: rejected: there would be too little fruit: $fruit g in a $batch g batch is" \
-  "1.$zeros${zeros}0 g per 100 g, and the minimum is $minimum" | cmp - err
+printf '%s %s %s\n' "jam: rejected: there would be too little fruit: $fruit g in a $batch g batch" \
+  "is 1.$zeros${zeros}0 g per 100 g, and the minimum is $minimum;" \
+  'whole-gram batches from 2 g to 2 g would work' | cmp - err
