@@ -17,8 +17,8 @@ Build it with `stet release -o out/jam`, and then:
     $ out/jam --fruit 1000 --fruit-brix 9.5 --target-brix 65 --batch 2500 --min-fruit 45
     jam: rejected: there would be too little fruit: 1000 g in a 2500 g batch is 40.00 g per 100 g, and the minimum is 45; whole-gram batches from 147 g to 2222 g would work
 
-All five options are required, and one that's given more than once is refused, even with the same
-value. Each is a plain decimal, with as many digits as you like.
+All the options but `--jar` are required, and one that's given more than once is refused, even with
+the same value. Each is a plain decimal, with as many digits as you like.
 
 | Option | What it is | Range |
 |-|-|-|
@@ -27,9 +27,15 @@ value. Each is a plain decimal, with as many digits as you like.
 | `--target-brix` | the Brix wanted in the finished jam | 0 to 100 |
 | `--batch` | the finished weight wanted, in grams | more than 0 |
 | `--min-fruit` | the fewest grams of fruit used per 100 g of jam | 0 or more, even above 100 |
+| `--jar` | the weight of jam in one jar, in grams | a whole number, 1 or more |
 
 The fruit, sugar and batch are rounded to the nearest gram, with a half going up. The water is
 whatever makes them add up, so it can be up to 1.5 g from its exact figure.
+
+`--jar` adds a line after the fruit content, with the full jars in the batch that's shown, and what's
+left. It never changes a batch that you give as a number.
+
+    Jars               4 of 340 g, and 140 g over
 
 A whole-gram batch *works* if giving it as `--batch` gets a recipe, with the same other four figures.
 Every rejection ends with all the batches that work, in one of three ways:

@@ -3,6 +3,7 @@ import cli
 import io
 import system
 import ./batches
+import ./jars { Jar }
 import ./number { Number }
 import ./recipe { Brix, FruitContent, Request, Weight }
 import ./report
@@ -14,6 +15,7 @@ data Options {
   target_brix: Brix,        // the Brix wanted in the finished jam, from 0 to 100
   batch: Weight,            // the finished weight wanted
   min_fruit: FruitContent,  // the least fruit allowed per 100 g of finished jam
+  jar: Jar?,                // the whole grams of jam in one jar, to count the jars
 }
 
 Options is cli.Cli {
@@ -21,7 +23,8 @@ Options is cli.Cli {
   fruit_brix as "--fruit-brix BRIX",
   target_brix as "--target-brix BRIX",
   batch as "--batch GRAMS",
-  min_fruit as "--min-fruit GRAMS"
+  min_fruit as "--min-fruit GRAMS",
+  jar as "--jar GRAMS"
 }
 
 const rejected_code: u8 = 1
@@ -43,7 +46,7 @@ fn main() -> u8 {
   }
 
   // What's worded is that plan's answer, unchanged.
-  claim before report.recipe_text(worded, planned) {
+  claim before report.answer_text(worded, planned, _) {
     any recipe.plan(asked, _) returned answer { asked == planned and answer == worded }
   }
 
@@ -51,9 +54,13 @@ fn main() -> u8 {
     any recipe.plan(asked, _) failed answer { asked == planned and answer == worded }
   }
 
+  claim before report.answer_text(_, _, counted) {
+    any cli.read<Options>(_, _, _, _, _) returned given { given.jar == counted }
+  }
+
   // A recipe's wording is printed just once, and a rejection prints no recipe.
   claim before Console.print(printed) {
-    any report.recipe_text(_, _) returned wording { printed == wording }
+    any report.answer_text(_, _, _) returned wording { printed == wording }
   }
 
   claim if recipe.plan returned _ { Console.print.calls.size == 1 and result == 0 }
@@ -61,7 +68,7 @@ fn main() -> u8 {
 
   // Nothing else reaches standard output.
   claim not recipe.plan returned _
-    or any report.recipe_text(_, _) returned wording { io.printed() == "{wording}\n".bytes }
+    or any report.answer_text(_, _, _) returned wording { io.printed() == "{wording}\n".bytes }
 
   claim if recipe.plan failed _ { io.printed() is some(printed) and printed.is_empty() }
 
@@ -85,7 +92,7 @@ fn main() -> u8 {
   claim never panics except [Number.plus, Number.percent_of, "deep recursion"]
 
   options = cli.read<Options>("jam", reject_repeats: true) catch e { return cli.report(e) }
-  Options { fruit, fruit_brix, target_brix, batch, min_fruit } = take options
+  Options { fruit, fruit_brix, target_brix, batch, min_fruit, jar } = take options
   request = Request { fruit, fruit_brix, target_brix, min_fruit }
 
   jam = recipe.plan(request, batch) catch rejection {
@@ -97,6 +104,6 @@ fn main() -> u8 {
     )
   }
 
-  Console.print(report.recipe_text(jam, request))
+  Console.print(report.answer_text(jam, request, jar))
   0
 }

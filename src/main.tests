@@ -3,9 +3,9 @@ import server/scenarios { CommandResult, run_command }
 
 fn with_tool(scene: fn()) { scenarios.run(main, autostart: false, scene) }
 
-// Takes "FRUIT FRUIT_BRIX TARGET_BRIX BATCH MIN_FRUIT".
+// Takes "FRUIT FRUIT_BRIX TARGET_BRIX BATCH MIN_FRUIT", and then any JAR.
 fn run_jam(figures: Str) -> CommandResult {
-  names = ["fruit", "fruit-brix", "target-brix", "batch", "min-fruit"]
+  names = ["fruit", "fruit-brix", "target-brix", "batch", "min-fruit", "jar"]
   var arguments = ""
   for at, figure in figures.words().list() { arguments.add("--{names[at]} {figure} ") }
   run_command(arguments)
@@ -24,6 +24,22 @@ test "a recipe goes to standard output" with scenarios {
     """
   with_tool(() => {
     expect run_jam("1000 9.5 65 1500 45") == CommandResult { stdout }
+  })
+}
+
+test "the jars are those of the batch that's shown, and change nothing else" with scenarios {
+  (batch, jar, jars) = each(
+    ("1500", "340", "4 of 340 g, and 140 g over"),
+    ("1499.5", "250.0", "6 of 250 g, and 0 g over"),
+    ("1500.4", "01500.", "1 of 1500 g, and 0 g over"),
+    ("1500", "1501", "0 of 1501 g, and 1500 g over"),
+    ("1500", "1", "1500 of 1 g, and 0 g over"),
+  )
+  with_tool(() => {
+    plain = run_jam("1000 9.5 65 {batch} 45").stdout
+    expect plain.contains("Finished batch     1500 g")
+    expect run_jam("1000 9.5 65 {batch} 45 {jar}")
+      == CommandResult { stdout: "{plain}Jars               {jars}\n" }
   })
 }
 
@@ -116,6 +132,11 @@ test "a bad or missing figure is named, and exits with 2" with scenarios {
     ("1000 10 65 -1500 45", "--batch: has to be more than 0"),
     ("1000 10 65 1500 -1", "--min-fruit: can't be negative"),
     ("1000 10 65 1500", "--min-fruit is needed"),
+    ("1000 10 65 1500 45 0", "--jar: has to be a whole number, 1 or more"),
+    ("1000 10 65 1500 45 -250", "--jar: has to be a whole number, 1 or more"),
+    ("1000 10 65 1500 45 0.5", "--jar: has to be a whole number, 1 or more"),
+    ("1000 10 65 1500 45 250.000000000000000000001", "--jar: has to be a whole number, 1 or more"),
+    ("1000 10 65 1500 45 250g", "--jar has to be a number, such as 1000 or 9.5"),
   )
   with_tool(() => {
     expect run_jam(figures)
@@ -132,6 +153,7 @@ test "the help says what each option is" with scenarios {
       --target-brix BRIX  the Brix wanted in the finished jam, from 0 to 100 (required)
       --batch GRAMS       the finished weight wanted (required)
       --min-fruit GRAMS   the least fruit allowed per 100 g of finished jam (required)
+      --jar GRAMS         the whole grams of jam in one jar, to count the jars
       -h, --help
 
     """
@@ -148,6 +170,7 @@ test "a repeated option is named, and exits with 2" with scenarios {
     ("--fruit", "--fruit abc --fruit 700 --fruit-brix 12 --batch 1500"),
     ("--batch", "--batch=1500 --fruit 1000 --fruit-brix 9.5 --batch 1500"),
     ("--min-fruit", "--min-fruit 35 --fruit 400 --fruit-brix 10 --batch 1000"),
+    ("--jar", "--jar 340 --fruit 1000 --fruit-brix 9.5 --batch 1500 --jar=340"),
   )
   with_tool(() => {
     expect run_command("{start} --target-brix 65 --min-fruit 45") == given_twice(option)
@@ -231,6 +254,7 @@ test "a figure that belongs to no option is refused" with scenarios {
 type WeightThousandths = Int where 1 <= it <= 3_000_000
 type BrixThousandths = Int where 0 <= it <= 100_000
 type ContentThousandths = Int where 0 <= it <= 150_000
+type JarGrams = Int where 1 <= it <= 1000
 
 data Sample {
   fruit: WeightThousandths,
@@ -238,6 +262,7 @@ data Sample {
   target_brix: BrixThousandths,
   batch: WeightThousandths,
   min_fruit: ContentThousandths,
+  jar: JarGrams? = none,
 }
 
 // A figure as it's typed, with one, two or three decimal places.
@@ -329,7 +354,8 @@ fn Sample.outcome(self, wanted: Int) -> Outcome {
     Fruit content      {content} g per 100 g (minimum {typed(@min_fruit)})
 
     """
-  :recipe(lines)
+  jar = @jar else return :recipe(lines)
+  :recipe("{lines}Jars               {batch / jar} of {jar} g, and {batch % jar} g over\n")
 }
 
 // No sample's smallest or largest batch is as many grams as this.
@@ -380,7 +406,8 @@ fn Sample.expected(self) -> CommandResult {
 
 fn Sample.compare_with_model(self) {
   figures: List<Int> = [@fruit, @fruit_brix, @target_brix, @batch, @min_fruit]
-  expect run_jam(figures.map(typed).join(" ")) == @expected()
+  jar = @jar.map(grams => typed(1000 * grams)) else ""
+  expect run_jam("{figures.map(typed).join(" ")} {jar}") == @expected()
 }
 
 // Ties and limits are met far more often by figures with one decimal place.
@@ -391,6 +418,7 @@ fn Sample.in_tenths(self) -> Sample {
     target_brix: @target_brix.round_up(100),
     batch: @batch.round_up(100),
     min_fruit: @min_fruit.round_up(100),
+    jar: @jar,
   }
 }
 

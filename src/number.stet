@@ -103,6 +103,9 @@ pub fn Number.is_positive(self) -> Bool {
   @units.sign() > 0
 }
 
+// This goes by value, so 250.0 is whole.
+pub fn Number.is_whole(self) -> Bool { not @round(0, :floor).is_below(self) }
+
 pub Number is Shown, FromText {
   misfit = "has to be a number, such as 1000 or 9.5"
 

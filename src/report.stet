@@ -2,6 +2,7 @@
 import big
 import ./batches { Range }
 import ./fraction { value }
+import ./jars { Jar }
 import ./number { Number }
 import ./numeral
 import ./recipe { Fault, Recipe, Rejection, Request, has_fault, is_cookable, is_first_fault }
@@ -86,6 +87,19 @@ pub fn recipe_text(jam: Recipe, request: Request) -> Text {
     Actual Brix        {jam.brix(request)} (target {request.target_brix})
     Fruit content      {fruit_content(jam, request)} g per 100 g (minimum {request.min_fruit})
     """
+}
+
+fn jars_line(jam: Recipe, jar: Jar?) -> Text {
+  filling = jars.fill(jam.batch.units, jar else return "")
+  "\nJars               {filling.count} of {filling.size} g, and {filling.over} g over"
+}
+
+// All that's printed for a recipe.
+pub fn answer_text(jam: Recipe, request: Request, jar: Jar?) -> Text {
+  proved require is_cookable(jam, request)
+  claim result == "{recipe_text(jam, request)}{jars_line(jam, jar)}"
+
+  "{recipe_text(jam, request)}{jars_line(jam, jar)}"
 }
 
 fn fault_text(fault: Fault, jam: Recipe, request: Request) -> Text {
