@@ -18,14 +18,14 @@ Build it with `stet release -o out/jam`, and then:
     jam: rejected: there would be too little fruit: 1000 g in a 2500 g batch is 40.00 g per 100 g, and the minimum is 45; whole-gram batches from 147 g to 2222 g would work
 
 All the options but `--jar` are required, and one that's given more than once is refused, even with
-the same value. Each is a plain decimal, with as many digits as you like.
+the same value. Each figure is a plain decimal, with as many digits as you like.
 
 | Option | What it is | Range |
 |-|-|-|
 | `--fruit` | the fruit's weight, in grams | more than 0 |
 | `--fruit-brix` | the fruit's Brix | 0 to 100 |
 | `--target-brix` | the Brix wanted in the finished jam | 0 to 100 |
-| `--batch` | the finished weight wanted, in grams | more than 0 |
+| `--batch` | the finished weight wanted, in grams | more than 0, or `max` |
 | `--min-fruit` | the fewest grams of fruit used per 100 g of jam | 0 or more, even above 100 |
 | `--jar` | the weight of jam in one jar, in grams | a whole number, 1 or more |
 
@@ -43,6 +43,25 @@ Every rejection ends with all the batches that work, in one of three ways:
     ; whole-gram batches from 308 g to 5222 g would work
     ; whole-gram batches of 95 g or more would work
     ; no whole-gram batch would work
+
+`--batch max` plans the largest whole-gram batch that works, or with `--jar`, the largest that's a
+whole number of jars:
+
+    $ out/jam --fruit 2350 --fruit-brix 8.5 --target-brix 65 --batch max --min-fruit 45 --jar 340
+    Fruit              2350 g
+    Sugar to add       3115 g
+    Water to boil off   365 g
+    Finished batch     5100 g
+
+    Actual Brix        65.00 (target 65)
+    Fruit content      46.07 g per 100 g (minimum 45)
+    Jars               15 of 340 g, and 0 g over
+    Limited by         the fruit minimum
+
+It's limited by "the fruit minimum" if one gram more, or one jar more, would be rejected for too
+little fruit, and by "the water in the fruit" if for negative evaporation. It's rejected with "there
+is no largest batch" if no batch works or there's no upper end, and otherwise with "no whole number
+of jars can be made" if none that works fills whole jars.
 
 The exit code is 0 for a recipe, 1 for a rejected target and 2 for a bad, repeated or missing option.
 A rejection goes to standard error. If the recipe can't be written, as on a full disk, the exit code

@@ -2,20 +2,20 @@
 import cli
 import io
 import system
-import ./batches
 import ./jars { Jar }
 import ./number { Number }
 import ./recipe { Brix, FruitContent, Request, Weight }
 import ./report
+import ./sizing { Batch }
 
 // Works out how much sugar to add and how much water to boil off for a batch of jam.
 data Options {
-  fruit: Weight,            // the weight of the fruit
-  fruit_brix: Brix,         // the fruit's Brix, from 0 to 100
-  target_brix: Brix,        // the Brix wanted in the finished jam, from 0 to 100
-  batch: Weight,            // the finished weight wanted
+  fruit: Weight,  // the weight of the fruit
+  fruit_brix: Brix,  // the fruit's Brix, from 0 to 100
+  target_brix: Brix,  // the Brix wanted in the finished jam, from 0 to 100
+  batch: Batch,  // the finished weight wanted, or max for the largest that works
   min_fruit: FruitContent,  // the least fruit allowed per 100 g of finished jam
-  jar: Jar?,                // the whole grams of jam in one jar, to count the jars
+  jar: Jar?,  // the whole grams of jam in one jar: counts the jars, and max fills whole ones
 }
 
 Options is cli.Cli {
@@ -29,33 +29,32 @@ Options is cli.Cli {
 
 const rejected_code: u8 = 1
 
-spec fn Options.asks_for(self, request: Request, batch: Weight) -> Bool {
+spec fn Options.asks_for(self, request: Request, batch: Batch, jar: Jar?) -> Bool {
   request.fruit == @fruit
     and request.fruit_brix == @fruit_brix
     and request.target_brix == @target_brix
     and batch == @batch
     and request.min_fruit == @min_fruit
+    and jar == @jar
 }
 
 fn main() -> u8 {
   // The options are read, and if they're accepted, they're planned just as they were given.
   claim cli.read<Options>(_, _, _, _, _) called
-  claim after cli.read<Options>(_, _, _, _, _) returned _ { recipe.plan called }
-  claim before recipe.plan(planned, weight) {
-    any cli.read<Options>(_, _, _, _, _) returned given { given.asks_for(planned, weight) }
+  claim after cli.read<Options>(_, _, _, _, _) returned _ { sizing.plan called }
+  claim before sizing.plan(planned, amount, size) {
+    any cli.read<Options>(_, _, _, _, _) returned given { given.asks_for(planned, amount, size) }
   }
 
   // What's worded is that plan's answer, unchanged.
-  claim before report.answer_text(worded, planned, _) {
-    any recipe.plan(asked, _) returned answer { asked == planned and answer == worded }
+  claim before report.answer_text(worded, planned, counted) {
+    any sizing.plan(asked, _, size) returned answer {
+      asked == planned and size == counted and answer == worded
+    }
   }
 
-  claim before report.rejection_text(worded, planned) {
-    any recipe.plan(asked, _) failed answer { asked == planned and answer == worded }
-  }
-
-  claim before report.answer_text(_, _, counted) {
-    any cli.read<Options>(_, _, _, _, _) returned given { given.jar == counted }
+  claim before report.refusal_text(worded, planned) {
+    any sizing.plan(asked, _, _) failed answer { asked == planned and answer == worded }
   }
 
   // A recipe's wording is printed just once, and a rejection prints no recipe.
@@ -63,28 +62,21 @@ fn main() -> u8 {
     any report.answer_text(_, _, _) returned wording { printed == wording }
   }
 
-  claim if recipe.plan returned _ { Console.print.calls.size == 1 and result == 0 }
-  claim if recipe.plan failed _ { Console.print never called and result == 1 }
+  claim if sizing.plan returned _ { Console.print.calls.size == 1 and result == 0 }
+  claim if sizing.plan failed _ { Console.print never called and result == 1 }
 
   // Nothing else reaches standard output.
-  claim not recipe.plan returned _
+  claim not sizing.plan returned _
     or any report.answer_text(_, _, _) returned wording { io.printed() == "{wording}\n".bytes }
 
-  claim if recipe.plan failed _ { io.printed() is some(printed) and printed.is_empty() }
+  claim if sizing.plan failed _ { io.printed() is some(printed) and printed.is_empty() }
 
   // A rejection's wording is reported whole, and just once.
-  claim io.report.calls.size == if recipe.plan failed _ { 1 } else { 0 }
+  claim io.report.calls.size == if sizing.plan failed _ { 1 } else { 0 }
   claim before io.report(_, line) {
-    any report.rejection_text(_, _) returned reason {
-      any report.ending_text(_) returned ending {
-        line == "jam: rejected: {system.unquoted_line(reason)}; {system.unquoted_line(ending)}"
-      }
+    any report.refusal_text(_, _) returned reason {
+      line == "jam: rejected: {system.unquoted_line(reason)}"
     }
-  }
-
-  // Its ending gives the batches that work for that same request.
-  claim before report.ending_text(worded) {
-    any recipe.plan(asked, _) failed _ { worded == batches.working(asked) }
   }
 
   // The two methods add counts of decimal places, which only overflow past 2^56. The recursion is
@@ -95,15 +87,11 @@ fn main() -> u8 {
   Options { fruit, fruit_brix, target_brix, batch, min_fruit, jar } = take options
   request = Request { fruit, fruit_brix, target_brix, min_fruit }
 
-  jam = recipe.plan(request, batch) catch rejection {
-    reason = report.rejection_text(rejection, request)
-    ending = report.ending_text(batches.working(request))
-    return io.report(
-      rejected_code,
-      "jam: rejected: {system.unquoted_line(reason)}; {system.unquoted_line(ending)}",
-    )
+  plan = sizing.plan(request, batch, jar) catch refusal {
+    reason = report.refusal_text(refusal, request)
+    return io.report(rejected_code, "jam: rejected: {system.unquoted_line(reason)}")
   }
 
-  Console.print(report.answer_text(jam, request, jar))
+  Console.print(report.answer_text(plan, request, jar))
   0
 }

@@ -43,6 +43,86 @@ test "the jars are those of the batch that's shown, and change nothing else" wit
   })
 }
 
+test "max plans the largest batch, and says what limits it" with scenarios {
+  stdout = """
+    Fruit              2350 g
+    Sugar to add       3195 g
+    Water to boil off   323 g
+    Finished batch     5222 g
+
+    Actual Brix        65.01 (target 65)
+    Fruit content      45.00 g per 100 g (minimum 45)
+    Limited by         the fruit minimum
+
+    """
+  with_tool(() => {
+    expect run_jam("2350 8.5 65 max 45") == CommandResult { stdout }
+  })
+}
+
+test "with a jar, max plans the most whole jars" with scenarios {
+  stdout = """
+    Fruit              2350 g
+    Sugar to add       3115 g
+    Water to boil off   365 g
+    Finished batch     5100 g
+
+    Actual Brix        65.00 (target 65)
+    Fruit content      46.07 g per 100 g (minimum 45)
+    Jars               15 of 340 g, and 0 g over
+    Limited by         the fruit minimum
+
+    """
+  with_tool(() => {
+    expect run_jam("2350 8.5 65 max 45 340") == CommandResult { stdout }
+  })
+}
+
+test "max prints what its number would, and the limit goes by the next batch's reason"
+    with scenarios {
+  (start, largest, rest, limit) = each(
+    ("1000 9.5 65", 2585, "35", "the water in the fruit"),
+    ("1000 9.5 65", 2500, "35 250", "the water in the fruit"),
+    // A jar more would pass the minimum too, and that reason comes first.
+    ("1000 9.5 65", 2500, "35 500", "the fruit minimum"),
+    // A gram more only has too little fruit once it's rounded.
+    ("1000.4 9.5 65", 2222, "45", "the fruit minimum"),
+    // So does this, but the exact recipe's negative evaporation is found before that.
+    ("1000.4 10 59.49", 2222, "45", "the water in the fruit"),
+    ("100 50 50", 100, "0 100", "the water in the fruit"),
+  )
+  with_tool(() => {
+    plain = run_jam("{start} {largest} {rest}").stdout
+    expect run_jam("{start} max {rest}")
+      == CommandResult { stdout: "{plain}Limited by         {limit}\n" }
+  })
+}
+
+test "max is rejected if there's no largest batch, with or without a jar" with scenarios {
+  (figures, ending) = each(
+    ("1000 9.5 100 max 0", "whole-gram batches of 95 g or more would work"),
+    ("1000 70 65 max 0", "no whole-gram batch would work"),
+  )
+  jar = each("", "340")
+  stderr = "jam: rejected: there is no largest batch; {ending}\n"
+  with_tool(() => {
+    expect run_jam("{figures} {jar}") == CommandResult { exit_code: 1, stderr }
+  })
+}
+
+test "max is rejected if no batch that works is a whole number of jars" with scenarios {
+  (figures, range) = each(
+    ("150 10 65 max 45 340", "24 g to 333 g"),
+    // One jar is too small a batch, and two are too large.
+    ("1000 60 65 max 45 900", "924 g to 1142 g"),
+  )
+  stderr = "jam: rejected: no whole number of jars can be made; "
+    + "whole-gram batches from {range} would work\n"
+  with_tool(() => {
+    expect run_jam(figures) == CommandResult { exit_code: 1, stderr }
+  })
+}
+
 test "a rejection prints only its reason, and exits with 1" with scenarios {
   stderr = "jam: rejected: there would be too little fruit: "
     + "1000 g in a 2500 g batch is 40.00 g per 100 g, and the minimum is 45; "
@@ -130,6 +210,9 @@ test "a bad or missing figure is named, and exits with 2" with scenarios {
     ("1000 10 100.000000000000000000001 1500 45", "--target-brix: has to be from 0 to 100"),
     ("1000 10 65 0 45", "--batch: has to be more than 0"),
     ("1000 10 65 -1500 45", "--batch: has to be more than 0"),
+    ("1000 10 65 MAX 45", "--batch has to be a number, such as 1000 or 9.5, or max"),
+    ("max 10 65 1500 45", "--fruit has to be a number, such as 1000 or 9.5"),
+    ("1000 10 65 max 45 max", "--jar has to be a number, such as 1000 or 9.5"),
     ("1000 10 65 1500 -1", "--min-fruit: can't be negative"),
     ("1000 10 65 1500", "--min-fruit is needed"),
     ("1000 10 65 1500 45 0", "--jar: has to be a whole number, 1 or more"),
@@ -151,9 +234,9 @@ test "the help says what each option is" with scenarios {
       --fruit GRAMS       the weight of the fruit (required)
       --fruit-brix BRIX   the fruit's Brix, from 0 to 100 (required)
       --target-brix BRIX  the Brix wanted in the finished jam, from 0 to 100 (required)
-      --batch GRAMS       the finished weight wanted (required)
+      --batch GRAMS       the finished weight wanted, or max for the largest that works (required)
       --min-fruit GRAMS   the least fruit allowed per 100 g of finished jam (required)
-      --jar GRAMS         the whole grams of jam in one jar, to count the jars
+      --jar GRAMS         the whole grams of jam in one jar: counts the jars, and max fills whole ones
       -h, --help
 
     """
@@ -170,6 +253,7 @@ test "a repeated option is named, and exits with 2" with scenarios {
     ("--fruit", "--fruit abc --fruit 700 --fruit-brix 12 --batch 1500"),
     ("--batch", "--batch=1500 --fruit 1000 --fruit-brix 9.5 --batch 1500"),
     ("--min-fruit", "--min-fruit 35 --fruit 400 --fruit-brix 10 --batch 1000"),
+    ("--batch", "--batch max --fruit 1000 --fruit-brix 9.5 --batch max"),
     ("--jar", "--jar 340 --fruit 1000 --fruit-brix 9.5 --batch 1500 --jar=340"),
   )
   with_tool(() => {
@@ -404,10 +488,23 @@ fn Sample.expected(self) -> CommandResult {
   }
 }
 
+fn Sample.expected_for_max(self) -> CommandResult {
+  some((smallest, some(largest))) = @working() else return @rejected("there is no largest batch")
+  step = @jar else 1
+  grams = largest / step * step
+  if grams < smallest { return @rejected("no whole number of jars can be made") }
+  :recipe(lines) = @outcome(1000 * grams) else panic("there's a gap in the batches that work")
+  next = @outcome(1000 * (grams + step))
+  expect next.blames("too little fruit") or next.blames("negative evaporation")
+  limit = if next.blames("too little fruit") { "fruit minimum" } else { "water in the fruit" }
+  CommandResult { stdout: "{lines}Limited by         the {limit}\n" }
+}
+
 fn Sample.compare_with_model(self) {
-  figures: List<Int> = [@fruit, @fruit_brix, @target_brix, @batch, @min_fruit]
+  start = "{typed(@fruit)} {typed(@fruit_brix)} {typed(@target_brix)}"
   jar = @jar.map(grams => typed(1000 * grams)) else ""
-  expect run_jam("{figures.map(typed).join(" ")} {jar}") == @expected()
+  expect run_jam("{start} {typed(@batch)} {typed(@min_fruit)} {jar}") == @expected()
+  expect run_jam("{start} max {typed(@min_fruit)} {jar}") == @expected_for_max()
 }
 
 // Ties and limits are met far more often by figures with one decimal place.

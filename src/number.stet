@@ -28,6 +28,8 @@ pub fn Number.new(whole: Int) -> Number {
   Number { units: big.Integer.from_int(whole), places: 0 }
 }
 
+pub fn Number.whole(take units: big.Integer) -> Number { Number { units, places: 0 } }
+
 pub fn shifted(units: big.Integer, places: Size) -> big.Integer {
   claim result.value() == units.value() * big.power(10, places)
 

@@ -6,6 +6,7 @@ import ./jars { Jar }
 import ./number { Number }
 import ./numeral
 import ./recipe { Fault, Recipe, Rejection, Request, has_fault, is_cookable, is_first_fault }
+import ./sizing { Limit, Plan, Refusal }
 
 // This is rounded down, to at least as many places as the minimum has, so that it looks below the
 // minimum only when it really is.
@@ -53,7 +54,7 @@ spec fn row(label: [u8], weight: Number, width: Int) -> [u8] {
   label + decimal(weight.top()).pad_start(width, ' ') + " g\n"
 }
 
-pub fn recipe_text(jam: Recipe, request: Request) -> Text {
+fn recipe_text(jam: Recipe, request: Request) -> Text {
   proved require is_cookable(jam, request)
 
   // Each figure stands beside its own label, and the column is as wide as the longest weight.
@@ -94,12 +95,21 @@ fn jars_line(jam: Recipe, jar: Jar?) -> Text {
   "\nJars               {filling.count} of {filling.size} g, and {filling.over} g over"
 }
 
-// All that's printed for a recipe.
-pub fn answer_text(jam: Recipe, request: Request, jar: Jar?) -> Text {
-  proved require is_cookable(jam, request)
-  claim result == "{recipe_text(jam, request)}{jars_line(jam, jar)}"
+fn limit_line(limit: Limit?) -> Text {
+  match limit {
+    none => ""
+    some(:fruit_minimum) => "\nLimited by         the fruit minimum"
+    some(:water_in_fruit) => "\nLimited by         the water in the fruit"
+  }
+}
 
-  "{recipe_text(jam, request)}{jars_line(jam, jar)}"
+// All that's printed for a recipe.
+pub fn answer_text(plan: Plan, request: Request, jar: Jar?) -> Text {
+  proved require is_cookable(plan.recipe, request)
+  claim result
+    == recipe_text(plan.recipe, request) + jars_line(plan.recipe, jar) + limit_line(plan.limit)
+
+  recipe_text(plan.recipe, request) + jars_line(plan.recipe, jar) + limit_line(plan.limit)
 }
 
 fn fault_text(fault: Fault, jam: Recipe, request: Request) -> Text {
@@ -133,7 +143,7 @@ fn fault_text(fault: Fault, jam: Recipe, request: Request) -> Text {
   }
 }
 
-pub fn rejection_text(rejection: Rejection, request: Request) -> Text {
+fn rejection_text(rejection: Rejection, request: Request) -> Text {
   proved require is_first_fault(rejection.recipe, request, rejection.fault)
 
   // The fault's words are given whole, and follow a mention of rounding just when it's to blame.
@@ -151,11 +161,32 @@ pub fn rejection_text(rejection: Rejection, request: Request) -> Text {
   }
 }
 
-// Every rejection ends with this.
-pub fn ending_text(working: Range?) -> Text {
+fn ending_text(working: Range?) -> Text {
   range = working else return "no whole-gram batch would work"
   largest = range.largest else return "whole-gram batches of {range.smallest} g or more would work"
   "whole-gram batches from {range.smallest} g to {largest} g would work"
+}
+
+// All that's reported for a rejection: its reason, and then the batches that would work.
+pub fn refusal_text(refusal: Refusal, request: Request) -> Text {
+  proved require if refusal is :faulty(rejection) {
+    is_first_fault(rejection.recipe, request, rejection.fault)
+  }
+
+  spec ending = ending_text(batches.working(request))
+  claim match refusal {
+    :faulty(rejection) => result == "{rejection_text(rejection, request)}; {ending}"
+    :no_largest_batch => result == "there is no largest batch; {ending}"
+    :no_whole_jars => result == "no whole number of jars can be made; {ending}"
+  }
+
+  reason = match refusal {
+    :faulty(rejection) => rejection_text(rejection, request)
+    :no_largest_batch => "there is no largest batch"
+    :no_whole_jars => "no whole number of jars can be made"
+  }
+
+  "{reason}; {ending_text(batches.working(request))}"
 }
 
 proof fn sugar_fits_in_batch(jam: Recipe, request: Request) {
