@@ -74,3 +74,19 @@ expect_exit 1 "$PROGRAM" --fruit "$fruit" --fruit-brix 10 --target-brix 65 --bat
 printf '%s %s %s\n' "jam: rejected: there would be too little fruit: $fruit g in a $batch g batch" \
   "is 1.$zeros${zeros}0 g per 100 g, and the minimum is $minimum;" \
   'whole-gram batches from 2 g to 2 g would work' | cmp - err
+
+# The largest batch can have twice the digits of any figure, and still has to be found in seconds.
+long="$zeros$zeros"
+nines=$(echo "$long" | tr 0 9)
+largest="90$long$long"
+expect_exit 0 timeout 10 "$PROGRAM" --fruit "1$long" --fruit-brix "10.$long" \
+  --target-brix "99.$nines" --batch max --min-fruit "0.$long" --jar "1$zeros.$zeros"
+sed "s/  */ /g" out | sed -n '4p;8,$p' > sizes
+printf '%s\n' "Finished batch $largest g" "Jars 90$long$zeros of 1$zeros g, and 0 g over" \
+  'Limited by the water in the fruit' | cmp - sizes
+
+# So can the batches that a rejection offers. Both ends are exact to the gram.
+expect_exit 1 timeout 10 "$PROGRAM" --fruit "1$long" --fruit-brix "10.$long" \
+  --target-brix "99.$nines" --batch "0.${long}1" --min-fruit "0.$long"
+sed 's/.*; //' err > ending
+printf '%s\n' "whole-gram batches from 1${long#00}1 g to $largest g would work" | cmp - ending
