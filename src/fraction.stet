@@ -9,6 +9,8 @@ pub spec fn value(number: Number) -> Fraction {
   Fraction { top: number.top(), bottom: number.bottom() }
 }
 
+pub spec fn integer(top: Int) -> Fraction { Fraction { top, bottom: 1 } }
+
 pub spec fn Fraction.plus(self, other: Fraction) -> Fraction {
   Fraction { top: @top * other.bottom + other.top * @bottom, bottom: @bottom * other.bottom }
 }
@@ -38,6 +40,19 @@ pub spec fn Fraction.is_below(self, other: Fraction) -> Bool {
 pub spec fn Fraction.rounds_to(self, whole: Int) -> Bool {
   error = whole * @bottom - @top
   if @top >= 0 { -@bottom < 2 * error <= @bottom } else { -@bottom <= 2 * error < @bottom }
+}
+
+// The nearest whole number, with a half going up.
+pub spec fn Fraction.nearest(self) -> Int {
+  require @bottom > 0
+
+  (2 * @top + @bottom).floor_div(2 * @bottom)
+}
+
+pub spec fn Fraction.ceiling(self) -> Int {
+  require @bottom > 0
+
+  @top.ceil_div(@bottom)
 }
 
 // Whether this is `exact`, rounded to a whole number of steps of `1 / bottom`.

@@ -1,6 +1,7 @@
 // Works out a batch of jam, or why it can't be made. All weights are in grams.
 import big
 import ./fraction { Fraction, value }
+import ./limits
 import ./number { Number }
 
 pub type Weight = Number where it.is_positive(), "has to be more than 0"
@@ -115,6 +116,7 @@ fn exact_recipe(request: Request, batch: Weight) -> Recipe {
   claim result.fruit == request.fruit and result.batch == batch
   claim solids_in(result, request).equals(value(request.target_brix).percent_of(value(batch)))
   claim adds_up(result)
+  claim if batch.places == 0 { limits.is_exact(result, request, batch.top()) }
 
   solids_wanted = request.target_brix.percent_of(batch)
   fruit_solids = request.fruit_brix.percent_of(request.fruit)
@@ -190,6 +192,15 @@ pub fn plan(request: Request, batch: Weight) -> Recipe fails Rejection {
       and recipe == if stage is :exact { ideal } else { ideal.rounded() }
   }
 
+  // A batch of whole grams works just when it's within the limits, and one that's only too large is
+  // rejected for one of two reasons.
+  claim if batch.places == 0 { succeeds == limits.works(request, batch.top()) }
+  claim if fails Rejection { fault, .. } and batch.places == 0 {
+    if limits.rounded_fruit(request) >= 1 and limits.is_large_enough(request, batch.top()) {
+      fault is :too_little_fruit | :negative_water
+    }
+  }
+
   // The weights are the exact ones to the nearest gram, and still add up.
   claim if succeeds { is_in_whole_grams(result) and is_faultless(result, request) }
   claim if succeeds { value(request.fruit).rounds_to(result.fruit.top()) }
@@ -211,9 +222,11 @@ pub fn plan(request: Request, batch: Weight) -> Recipe fails Rejection {
   }
 
   exact = exact_recipe(request, batch)
+  proof if batch.places == 0 { limits.exact_faults(exact, request, batch.top()) }
   if exact.fault(request) is some(fault) { fail Rejection { fault, stage: :exact, recipe: exact } }
 
   rounded = exact.rounded()
+  proof if batch.places == 0 { limits.rounded_faults(rounded, request, batch.top()) }
   if rounded.fault(request) is some(fault) {
     fail Rejection { fault, stage: :rounded, recipe: rounded }
   }
