@@ -1,17 +1,33 @@
 // Finds all the whole-gram batches that get a recipe. There can be far too many to try, but each of
 // recipe.plan's checks is a single limit on the batch's weight, so they form one unbroken range.
 import big
+import ./fraction { integer, value }
+import ./limits { Whole, share, works }
 import ./number { Number }
-import ./recipe { Request }
+import ./recipe { Request, Weight }
 
 // Every whole number of grams from `smallest` to `largest`, which is none if there's no upper end.
 pub data Range { smallest: big.Integer, largest: big.Integer? }
 
+pub spec fn Range.has(self, grams: Int) -> Bool {
+  @smallest.value() <= grams and if @largest is some(largest) { grams <= largest.value() }
+}
+
+pub spec fn offers(working: Range?, grams: Int) -> Bool {
+  working is some(range) and range.has(grams)
+}
+
 // A batch passes if `rate` times its grams is at most `room`. Either may be 0 or negative.
 data Check { rate: big.Integer, room: big.Integer }
 
+spec fn Check.passes(self, grams: Int) -> Bool { @rate.value() * grams <= @room.value() }
+
 // Passes a batch if `percent` of it is at most `weight`.
 fn at_most(percent: Number, weight: Number) -> Check {
+  claim every batch: Whole {
+    result.passes(batch.grams) == not value(weight).is_below(share(value(percent), batch.grams))
+  }
+
   Check {
     rate: number.shifted(percent.units, weight.places),
     room: number.shifted(weight.units.mul_int(100), percent.places),
@@ -19,17 +35,31 @@ fn at_most(percent: Number, weight: Number) -> Check {
 }
 
 fn at_least(percent: Number, weight: Number) -> Check {
+  claim every batch: Whole {
+    result.passes(batch.grams) == not share(value(percent), batch.grams).is_below(value(weight))
+  }
+
   Check { rate, room } = at_most(percent, weight)
   Check { rate: rate.neg(), room: room.neg() }
 }
 
 fn more_than(percent: Number, weight: Number) -> Check {
+  claim every batch: Whole {
+    result.passes(batch.grams) == value(weight).is_below(share(value(percent), batch.grams))
+  }
+
   Check { rate, room } = at_least(percent, weight)
   Check { rate, room: room.sub_int(1) }
 }
 
 // Returns the batches that pass `check`, or none if none of them does.
 fn Range.passing(take self, check: Check) -> Range? {
+  proved require @has(@smallest.value())
+  claim if result is some(range) { range.has(range.smallest.value()) }
+  claim every batch: Whole {
+    offers(result, batch.grams) == ((old self).has(batch.grams) and check.passes(batch.grams))
+  }
+
   if check.rate.is_zero() {
     return if check.room.sign() < 0 { none } else { self }
   }
@@ -37,6 +67,15 @@ fn Range.passing(take self, check: Check) -> Range? {
   var range = self
   rounding: Round = if check.rate.sign() > 0 { :floor } else { :ceiling }
   edge = check.room.div_rounded(check.rate, rounding) else panic("the rate isn't 0")
+  prove every batch: Whole {
+    check.passes(batch.grams)
+      == if check.rate.value() > 0 {
+        batch.grams <= edge.value()
+      } else {
+        batch.grams >= edge.value()
+      }
+  }
+
   if check.rate.sign() < 0 {
     if edge.compare(@smallest) > 0 { range.smallest = edge }
   } else if not (@largest is some(largest) and largest.compare(edge) <= 0) {
@@ -49,11 +88,19 @@ fn Range.passing(take self, check: Check) -> Range? {
 
 // Returns none if no whole-gram batch works.
 pub fn working(request: Request) -> Range? {
+  claim every batch: Whole { offers(result, batch.grams) == works(request, batch.grams) }
+  claim if result is some(range) { range.has(range.smallest.value()) }
+
   fruit = recipe.nearest_gram(request.fruit)
+  prove fruit.top() == limits.rounded_fruit(request)
   if not fruit.is_positive() { return none }
 
   solids = request.fruit_brix.percent_of(request.fruit)
   water_percent = Number(100).minus(request.target_brix)
+  prove every batch: Whole {
+    share(value(water_percent), batch.grams) == limits.jam_water(request, batch.grams)
+  }
+
   var range = Range { smallest: big.Integer.from_int(1), largest: none }
 
   // The exact recipe needs enough fruit, and neither negative sugar nor negative evaporation.
@@ -70,5 +117,26 @@ pub fn working(request: Request) -> Range? {
   // gram.
   whole_solids = request.fruit_brix.percent_of(fruit).round(0, :ceiling)
   half_gram = Number(50).percent_of(Number(1))
-  range.passing(more_than(water_percent, whole_solids.minus(solids).minus(half_gram)))
+  proof fraction.ceiling_is_unique(
+    share(value(request.fruit_brix), fruit.top()),
+    whole_solids.top(),
+  )
+  prove value(whole_solids) == integer(share(value(request.fruit_brix), fruit.top()).ceiling())
+  prove value(solids) == limits.fruit_solids(request)
+  prove value(half_gram) == share(integer(50), 1)
+  dry_limit = whole_solids.minus(solids).minus(half_gram)
+  prove value(dry_limit) == limits.dry_limit(request)
+  range.passing(more_than(water_percent, dry_limit))
+}
+
+// Every whole-gram batch that's offered gets a recipe, and no other does.
+pub proof fn offers_just_what_works(request: Request, batch: Weight) {
+  require batch.places == 0
+  claim if working(request) returns range and recipe.plan(request, batch) returns _ {
+    offers(range, batch.top())
+  }
+
+  claim if working(request) returns range and recipe.plan(request, batch) fails _ {
+    not offers(range, batch.top())
+  }
 }

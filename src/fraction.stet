@@ -87,3 +87,8 @@ pub proof fn floor_keeps_side(shown: Fraction, exact: Fraction, limit: Fraction,
   require shown.is_rounded_from(exact, :floor)
   claim shown.is_below(limit) == exact.is_below(limit)
 }
+
+pub proof fn ceiling_is_unique(exact: Fraction, whole: Int) {
+  require exact.bottom > 0, integer(whole).is_rounded_from(exact, :ceiling)
+  claim whole == exact.ceiling()
+}

@@ -162,6 +162,19 @@ fn rejection_text(rejection: Rejection, request: Request) -> Text {
 }
 
 fn ending_text(working: Range?) -> Text {
+  // The figures are the range's own ends, in full.
+  claim match working {
+    none => result == "no whole-gram batch would work"
+    some(Range { smallest, largest: none }) => result
+      == "whole-gram batches of " + signed_decimal(smallest.value()) + " g or more would work"
+    some(Range { smallest, largest: some(largest) }) => result
+      == "whole-gram batches from "
+        + signed_decimal(smallest.value())
+        + " g to "
+        + signed_decimal(largest.value())
+        + " g would work"
+  }
+
   range = working else return "no whole-gram batch would work"
   largest = range.largest else return "whole-gram batches of {range.smallest} g or more would work"
   "whole-gram batches from {range.smallest} g to {largest} g would work"
