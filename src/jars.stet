@@ -6,10 +6,24 @@ import ./number { Number }
 pub type Jar = Number
   where it.is_positive() and it.is_whole(), "has to be a whole number, 1 or more"
 
+// It takes every number in README.md's range, and no other.
+pub proof fn range_is_as_stated(figure: Number) {
+  claim (Jar.of(figure) is not none)
+    == (figure.top() >= figure.bottom() and figure.top() % figure.bottom() == 0)
+}
+
+pub spec fn grams_in(jar: Jar) -> Int { jar.top() / jar.bottom() }
+
 // `count` full jars of `size` grams each, with `over` grams left.
 pub data Filling { count: big.Integer, size: big.Integer, over: big.Integer }
 
 pub fn fill(grams: big.Integer, jar: Jar) -> Filling {
+  claim result.size.value() == grams_in(jar) and result.size.value() >= 1
+
+  // No jam is lost or made up, and what's over wouldn't fill another jar.
+  claim result.count.value() * result.size.value() + result.over.value() == grams.value()
+  claim 0 <= result.over.value() < result.size.value()
+
   size = jar.round(0, :floor).units
   division = grams.div_rem_floor(size) else panic("a jar holds at least a gram")
   Filling { count: division.quotient, size, over: division.remainder }

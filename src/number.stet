@@ -106,7 +106,11 @@ pub fn Number.is_positive(self) -> Bool {
 }
 
 // This goes by value, so 250.0 is whole.
-pub fn Number.is_whole(self) -> Bool { not @round(0, :floor).is_below(self) }
+pub fn Number.is_whole(self) -> Bool {
+  claim result == (@top() % @bottom() == 0)
+
+  not @round(0, :floor).is_below(self)
+}
 
 pub Number is Shown, FromText {
   misfit = "has to be a number, such as 1000 or 9.5"

@@ -91,6 +91,21 @@ fn recipe_text(jam: Recipe, request: Request) -> Text {
 }
 
 fn jars_line(jam: Recipe, jar: Jar?) -> Text {
+  // The figures are those of filling the batch that's shown.
+  claim if jar is some(given) {
+    filled = jars.fill(jam.batch.units, given)
+    result
+      == "\nJars               "
+        + signed_decimal(filled.count.value())
+        + " of "
+        + signed_decimal(filled.size.value())
+        + " g, and "
+        + signed_decimal(filled.over.value())
+        + " g over"
+  } else {
+    result == ""
+  }
+
   filling = jars.fill(jam.batch.units, jar else return "")
   "\nJars               {filling.count} of {filling.size} g, and {filling.over} g over"
 }
