@@ -44,6 +44,15 @@ pub spec fn works(request: Request, grams: Int) -> Bool {
     and is_small_enough(request, grams)
 }
 
+pub proof fn larger_is_large_enough(request: Request, grams: Int, larger: Int) {
+  require is_large_enough(request, grams), grams <= larger
+  claim is_large_enough(request, larger)
+
+  target = value(request.target_brix)
+  mul_monotonic(grams, larger, target.top * fruit_solids(request).bottom)
+  mul_monotonic(grams, larger, (100 * target.bottom - target.top) * dry_limit(request).bottom)
+}
+
 // The sugar that hits the target exactly.
 spec fn exact_sugar(request: Request, grams: Int) -> Fraction {
   share(value(request.target_brix), grams).minus(fruit_solids(request))

@@ -1,8 +1,10 @@
 // Plans the batch that was asked for, which is either a weight or the largest that works.
 import big
-import ./batches
+import ./batches { Range }
 import ./jars { Jar }
+import ./limits { Whole, works }
 import ./number { Number }
+import ./numeral
 import ./recipe { Recipe, Rejection, Request }
 
 pub type Amount = max | grams(Number)
@@ -18,12 +20,22 @@ pub Amount is Shown, FromText {
   }
 
   fn read(text: Str) -> Amount? {
+    claim (result is some(:max)) == (text == "max")
+    claim (result is some(:grams(_))) == numeral.is_plain_decimal(text)
+    claim if result is some(:grams(weight)) { weight.is_spelled(text) }
+
     if text == "max" { :max } else { :grams(try Number.read(text)) }
   }
 }
 
 pub type Batch = Amount
   where not (it is :grams(weight) and not weight.is_positive()), "has to be more than 0"
+
+// It takes `max` and every number in README.md's range, and no other.
+pub proof fn range_is_as_stated(figure: Number) {
+  claim Batch.of(Amount.max) is not none
+  claim (Batch.of(Amount.grams(figure)) is not none) == (figure.top() > 0)
+}
 
 // What stops the largest batch from being any larger.
 pub type Limit = fruit_minimum | water_in_fruit
@@ -33,8 +45,30 @@ pub data Plan { recipe: Recipe, limit: Limit? }
 
 pub type Refusal = faulty(Rejection) | no_largest_batch | no_whole_jars
 
-// `too_large` is a batch above all those that work.
+// Batches are counted in whole jars, or in whole grams if there's no jar.
+pub spec fn step(jar: Jar?) -> Int {
+  claim result >= 1
+
+  if jar is some(given) { jars.grams_in(given) } else { 1 }
+}
+
+pub spec fn is_candidate(request: Request, jar: Jar?, grams: Int) -> Bool {
+  works(request, grams) and grams % step(jar) == 0
+}
+
+pub spec fn has_largest(request: Request) -> Bool {
+  any largest: Whole {
+    works(request, largest.grams) and every other: Whole {
+      if works(request, other.grams) { other.grams <= largest.grams }
+    }
+  }
+}
+
 fn limit_on(request: Request, too_large: big.Integer) -> Limit {
+  proved require limits.rounded_fruit(request) >= 1
+  proved require limits.is_large_enough(request, too_large.value())
+  proved require not works(request, too_large.value())
+
   _ = recipe.plan(request, Number.whole(too_large)) catch rejection {
     return match rejection.fault {
       :too_little_fruit => :fruit_minimum
@@ -47,20 +81,101 @@ fn limit_on(request: Request, too_large: big.Integer) -> Limit {
 }
 
 fn plan_largest(request: Request, jar: Jar?) -> Plan fails Refusal {
+  // The batch works, and no larger one does.
+  claim if succeeds { is_candidate(request, jar, result.recipe.batch.top()) }
+  claim if succeeds {
+    every other: Whole {
+      if is_candidate(request, jar, other.grams) { other.grams <= result.recipe.batch.top() }
+    }
+  }
+
+  // Its recipe is the one that its number would get.
+  claim if succeeds {
+    any recipe.plan(asked, weight) returned jam {
+      asked == request
+        and weight.places == 0
+        and weight.top() == jam.batch.top()
+        and jam == result.recipe
+    }
+  }
+
+  // The limit goes by the reason that the next batch up is given.
+  claim if succeeds {
+    any recipe.plan(asked, weight) failed rejection {
+      asked == request
+        and weight.places == 0
+        and weight.top() == result.recipe.batch.top() + step(jar)
+        and match result.limit {
+          some(:fruit_minimum) => rejection.fault is :too_little_fruit
+          some(:water_in_fruit) => rejection.fault is :negative_water
+          none => false
+        }
+    }
+  }
+
+  // It's only refused for a reason that's true.
+  claim never fails :faulty(_)
+  claim (fails :no_largest_batch) == not has_largest(request)
+  claim if fails :no_whole_jars {
+    every other: Whole { not is_candidate(request, jar, other.grams) }
+  }
+
   range = batches.working(request) else fail Refusal.no_largest_batch
+  proof top_of_range_is_largest(request, range)
   largest = range.largest else fail Refusal.no_largest_batch
 
   // Counting in whole grams is the same as filling jars of 1 g.
   filling = jars.fill(largest, jar else Number(1))
   grams = largest.sub(filling.over)
+  proof last_multiple(largest.value(), step(jar), filling.count.value(), grams.value())
   if grams.compare(range.smallest) < 0 { fail Refusal.no_whole_jars }
 
   jam = recipe.plan(request, Number.whole(grams)) catch _ { panic("a batch in the range works") }
+  proof limits.larger_is_large_enough(request, grams.value(), grams.value() + step(jar))
   Plan { recipe: jam, limit: limit_on(request, grams.add(filling.size)) }
 }
 
 pub fn plan(request: Request, batch: Batch, jar: Jar?) -> Plan fails Refusal {
+  // A batch that's given as a number is planned as it is, whatever the jar.
+  claim if batch is :grams(weight) and recipe.plan(request, weight) returns jam {
+    succeeds and result.recipe == jam and result.limit is none
+  }
+
+  claim if batch is :grams(weight) and recipe.plan(request, weight) fails rejection {
+    fails :faulty(reported) and reported == rejection
+  }
+
+  claim if batch is :max and plan_largest(request, jar) returns largest {
+    succeeds and result == largest
+  }
+
+  claim if batch is :max and plan_largest(request, jar) fails refusal {
+    fails reported and reported == refusal
+  }
+
   :grams(weight) = batch else return plan_largest(request, jar)
   jam = recipe.plan(request, weight) catch rejection { fail Refusal.faulty(rejection) }
   Plan { recipe: jam, limit: none }
+}
+
+proof fn top_of_range_is_largest(request: Request, range: Range) {
+  require range.has(range.smallest.value())
+  require every batch: Whole { range.has(batch.grams) == works(request, batch.grams) }
+  claim has_largest(request) == (range.largest is not none)
+
+  if range.largest is some(largest) {
+    prove works(request, Whole { grams: largest.value() }.grams)
+  } else {
+    prove every batch: Whole {
+      if works(request, batch.grams) { works(request, Whole { grams: batch.grams + 1 }.grams) }
+    }
+  }
+}
+
+proof fn last_multiple(limit: Int, size: Int, count: Int, last: Int) {
+  require last == count * size, last <= limit < last + size
+  claim last % size == 0
+  claim every other: Whole {
+    if other.grams % size == 0 and other.grams <= limit { other.grams <= last }
+  }
 }
