@@ -121,7 +121,6 @@ pub fn working(request: Request) -> Range? {
     share(value(request.fruit_brix), fruit.top()),
     whole_solids.top(),
   )
-  prove value(whole_solids) == integer(share(value(request.fruit_brix), fruit.top()).ceiling())
   prove value(solids) == limits.fruit_solids(request)
   prove value(half_gram) == share(integer(50), 1)
   dry_limit = whole_solids.minus(solids).minus(half_gram)

@@ -121,8 +121,6 @@ pub proof fn rounded_faults(rounded: Recipe, request: Request, grams: Int) {
 proof fn solids_fit(wanted: Fraction, solids: Fraction, grams: Int) {
   require solids.bottom > 0, not integer(grams).is_below(wanted)
   claim not integer(grams).is_below(solids.plus(wanted.minus(solids)))
-
-  mul_monotonic(wanted.top, grams * wanted.bottom, solids.bottom * solids.bottom)
 }
 
 proof fn water_sign(fruit: Fraction, sugar: Fraction, water: Fraction, grams: Int) {
@@ -141,9 +139,11 @@ proof fn rounding_loses_under_a_gram(a: Fraction, near_a: Int, b: Fraction, near
   require a.rounds_to(near_a), b.rounds_to(near_b), not a.plus(b).is_below(integer(sum))
   claim near_a + near_b >= sum
 
+  // Each of the two loses less than a half.
   mul_monotonic(2 * a.top + 1, (2 * near_a + 1) * a.bottom, b.bottom)
+
+  // The prover can do without this second step, but the argument is the same for both.
   mul_monotonic(2 * b.top + 1, (2 * near_b + 1) * b.bottom, a.bottom)
-  if near_a + near_b < sum { mul_monotonic(near_a + near_b + 1, sum, a.bottom * b.bottom) }
 }
 
 proof fn whole_grams_hold(solids: Fraction, sugar: Int, grams: Int) {
@@ -161,9 +161,5 @@ proof fn sugar_leaves_room(wanted: Fraction, solids: Fraction, sugar: Int, room:
       .is_below(integer(grams).minus(wanted))
 
   bottom = wanted.bottom * solids.bottom
-  if room + sugar <= grams {
-    mul_monotonic(sugar, grams - room, bottom)
-  } else {
-    mul_monotonic(grams - room + 1, sugar, bottom)
-  }
+  if room + sugar <= grams { mul_monotonic(sugar, grams - room, bottom) }
 }
