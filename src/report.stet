@@ -111,6 +111,10 @@ fn jars_line(jam: Recipe, jar: Jar?) -> Text {
 }
 
 fn limit_line(limit: Limit?) -> Text {
+  claim result.is_empty() == (limit is none)
+  claim result.ends_with("the fruit minimum") == (limit is some(:fruit_minimum))
+  claim result.ends_with("the water in the fruit") == (limit is some(:water_in_fruit))
+
   match limit {
     none => ""
     some(:fruit_minimum) => "\nLimited by         the fruit minimum"
@@ -121,6 +125,8 @@ fn limit_line(limit: Limit?) -> Text {
 // All that's printed for a recipe.
 pub fn answer_text(plan: Plan, request: Request, jar: Jar?) -> Text {
   proved require is_cookable(plan.recipe, request)
+
+  // The claims on each part hold of what's printed, since it's those parts and nothing else.
   claim result
     == recipe_text(plan.recipe, request) + jars_line(plan.recipe, jar) + limit_line(plan.limit)
 
