@@ -32,13 +32,13 @@ the same value. Each figure is a plain decimal, with as many digits as you like.
 The fruit, sugar and batch are rounded to the nearest gram, with a half going up. The water is
 whatever makes them add up, so it can be up to 1.5 g from its exact figure.
 
-`--jar` adds a line after the fruit content, with the full jars in the batch that's shown, and what's
-left. It never changes a batch that you give as a number.
+`--jar` adds a line after the fruit content, with the full jars in the batch that's shown, and
+what's left. It never changes a batch that you give as a number.
 
     Jars               4 of 340 g, and 140 g over
 
-A whole-gram batch *works* if giving it as `--batch` gets a recipe, with the same other four figures.
-Every rejection ends with all the batches that work, in one of three ways:
+A whole-gram batch *works* if giving it as `--batch` gets a recipe, with the same other four
+figures. Every rejection ends with all the batches that work, in one of three ways:
 
     ; whole-gram batches from 308 g to 5222 g would work
     ; whole-gram batches of 95 g or more would work
@@ -79,22 +79,37 @@ The recipe (src/recipe.stet):
 - You get no recipe that has no fruit or too little, negative sugar, negative evaporation, an empty
   batch or a Brix above 100, either before or after rounding. Each has at least 1 g of fruit,
   whatever your minimum is, and none boils off more water than its fruit holds.
-- A target is rejected only if it has one of those faults. The fault that's chosen is the exact
-  recipe's first, in the order in NOTES.md, or if that has none, the rounded recipe's first.
+- A batch given as a number is rejected only if it has one of those faults. The fault that's chosen
+  is the exact recipe's first, in the order in NOTES.md, or if that has none, the rounded recipe's
+  first.
+
+The batches that work (src/batches.stet, src/sizing.stet and src/jars.stet):
+
+- Every whole-gram batch that a rejection's ending offers gets a recipe, and no other does.
+- `max` gives you a batch that works and no larger one does, counting in whole jars if you gave a
+  jar. Its recipe is the one that its number would get.
+- "Limited by" goes by the reason that a batch one gram or one jar larger is given, which is always
+  too little fruit or negative evaporation.
+- `max` says that there's no largest batch just when there's none. Its only other rejection is for
+  when no batch that works is a whole number of jars.
+- A batch that you give as a number gets the same recipe or rejection with or without a jar.
+- The full jars and what's over add up to the batch that's shown, and what's over is less than a
+  jar.
 
 What you type and see:
 
 - Every plain decimal is read as a number, and nothing else is. A number is read and written at its
-  exact value.
-- The checks on a weight, a Brix and a minimum allow just the ranges in the table above.
-- Once your options are accepted, those same five figures are planned. A recipe is then printed
+  exact value. The only other thing that's read as a batch is `max`.
+- The checks on a weight, a batch, a Brix, a minimum and a jar allow just the ranges in the table
+  above.
+- Once your options are accepted, those same figures are planned. A recipe is then printed
   once, with nothing else on standard output, and exit code 0. A rejection prints nothing there. Its
   whole message is reported once, and its exit code is 1.
 - Each of a recipe's four weights stands beside its own label, and they line up.
 - A recipe's actual Brix and fruit content are those of its rounded weights. The Brix is right to
   the nearest hundredth, and the fruit content is rounded down.
 - The figure for the fruit content is below your minimum just when there really is too little fruit.
-- A rejection's message names its fault and, unless that's having no fruit, quotes the figure that
+- A rejection for a fault names it and, unless that's having no fruit, quotes the figure that
   shows it. If the fault is the rounded recipe's, it says so first.
 - A negative weight is rounded away from zero to two places, so it stays negative.
 
@@ -109,11 +124,13 @@ No options can crash it, except by using up its memory or stack, or inside `Numb
   option.
 - The rest of the words in a recipe or a rejection, and the figures that they repeat, such as your
   target and your minimum.
+- That figures of 130,000 digits are answered in seconds.
 - That long figures don't use up the memory or the stack, or overflow the counts of decimal places
   that those two functions add.
 
 The tests compare all that the command prints with a plain model of the spec, on figures with up to
-three decimal places. A script runs a recipe and a rejection with figures of 130,000 digits.
+three decimal places. That's done for both a given batch and `max`, with and without a jar. A script
+runs recipes, `max` and rejections with figures of 130,000 digits.
 
 ## What's checked at run time
 
