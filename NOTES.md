@@ -1,7 +1,9 @@
 # Notes
 
 ## Open questions
-None.
+- The ticket for `--sugar-limit` doesn't mention `--batch max` or a rejection's ending. Rules 9 and
+  10 go by the batches that get a recipe, so both keep within the limit. When the limit is what stops
+  `max`, the line reads "Limited by         the sugar limit". Are those the words that you want?
 
 ## Rules that must always hold
 1. The fruit plus the sugar minus the water that I'm shown is the batch weight that I'm shown.
@@ -14,18 +16,24 @@ None.
 7. No figure that I give is ever silently ignored.
 8. Every recipe that I'm shown has at least 1 g of fruit, whatever my minimum is.
 9. `max` gives me a batch that works, and no larger one does, counting in whole grams, or in whole
-   jars if I gave a jar. A batch works if typing it as `--batch` gets a recipe.
+   jars if I gave a jar. A batch works if typing it as `--batch` gets a recipe, with the same sugar
+   limit if I gave one.
 10. A rejection's ending is true: every whole-gram batch that it offers works, and no other does.
 11. The full jars and what's over add up to the batch that I'm shown.
+12. I'm never shown a recipe with more sugar to add than my limit.
+13. Without `--sugar-limit`, every recipe and every rejection is just as it was before that option.
 
 ## Other rules
 - A target that works exactly, but fails once rounded, is rejected, and the reason says that
-  rounding caused it. It's never nudged by a gram.
+  rounding caused it, unless it's too much sugar. It's never nudged by a gram.
 - A batch that rounds to 0 g is rejected, and so is a rounded recipe that boils off more water than
   the fruit holds.
 - Only one reason is given. The exact recipe is checked before the rounded one, and each in this
   order: empty batch, too little fruit, negative sugar, negative water, more water than there is, no
-  fruit.
+  fruit. Too much sugar comes after all of those, exact or rounded.
+- The sugar limit goes by the sugar as it would be shown, in whole grams, and may be met exactly.
+  The sugar is never cut to fit.
+- A sugar limit is a whole number of grams, 0 or more, and is shown with no decimal places.
 - Every rejection ends with the whole-gram batches that would work: from the smallest to the
   largest, from the smallest with no upper end, or none. That never depends on `--batch` or `--jar`.
 - `--batch max` is rejected if there's no largest batch, even with a jar. Otherwise it's rejected if
