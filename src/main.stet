@@ -85,7 +85,7 @@ fn main() -> u8 {
 
   options = cli.read<Options>("jam", reject_repeats: true) catch e { return cli.report(e) }
   Options { fruit, fruit_brix, target_brix, batch, min_fruit, jar } = take options
-  request = Request { fruit, fruit_brix, target_brix, min_fruit }
+  request = Request { fruit, fruit_brix, target_brix, min_fruit, sugar_limit: none }
 
   plan = sizing.plan(request, batch, jar) catch refusal {
     reason = report.refusal_text(refusal, request)

@@ -12,15 +12,27 @@ pub type Brix = Number
 // Grams of fruit used per 100 g of jam. Boiling can take this above 100.
 pub type FruitContent = Number where not it.is_negative(), "can't be negative"
 
-// These three take every number in README.md's ranges, and no other.
+// The most grams of sugar that a recipe may use.
+pub type SugarLimit = Number
+  where not it.is_negative() and it.is_whole(), "has to be a whole number, 0 or more"
+
+// These four take every number in README.md's ranges, and no other.
 pub proof fn ranges_are_as_stated(figure: Number) {
   claim (Weight.of(figure) is not none) == (figure.top() > 0)
   claim (Brix.of(figure) is not none) == (0 <= figure.top() <= 100 * figure.bottom())
   claim (FruitContent.of(figure) is not none) == (figure.top() >= 0)
+  claim (SugarLimit.of(figure) is not none)
+    == (figure.top() >= 0 and figure.top() % figure.bottom() == 0)
 }
 
 // All that a maker asks for but the batch weight, so that one request can be tried at any weight.
-pub data Request { fruit: Weight, fruit_brix: Brix, target_brix: Brix, min_fruit: FruitContent }
+pub data Request {
+  fruit: Weight,
+  fruit_brix: Brix,
+  target_brix: Brix,
+  min_fruit: FruitContent,
+  sugar_limit: SugarLimit?,
+}
 
 // `sugar` is added, and `water` is boiled off.
 pub data Recipe { fruit: Number, sugar: Number, water: Number, batch: Number }
@@ -32,6 +44,7 @@ pub type Fault =
   | negative_water
   | boiled_dry  // It would boil off more water than there is.
   | no_fruit
+  | too_much_sugar  // Only the rounded recipe is rejected for this.
 
 pub type Stage = exact | rounded
 
@@ -63,11 +76,20 @@ pub spec fn has_fault(recipe: Recipe, request: Request, fault: Fault) -> Bool {
     :negative_water => recipe.water.top() < 0
     :boiled_dry => value(recipe.batch).is_below(solids_in(recipe, request))
     :no_fruit => recipe.fruit.top() <= 0
+    :too_much_sugar =>
+      request.sugar_limit is some(limit) and value(limit).is_below(value(recipe.sugar))
   }
 }
 
 pub spec fn is_faultless(recipe: Recipe, request: Request) -> Bool {
   every fault: Fault { not has_fault(recipe, request, fault) }
+}
+
+// All that's asked of the exact recipe, since the sugar limit goes by the sugar that's shown.
+pub spec fn is_possible(recipe: Recipe, request: Request) -> Bool {
+  every fault: Fault {
+    fault is :too_much_sugar or not has_fault(recipe, request, fault)
+  }
 }
 
 // The order of reasons in NOTES.md.
@@ -79,6 +101,7 @@ pub spec fn rank(fault: Fault) -> Int {
     :negative_water => 4
     :boiled_dry => 5
     :no_fruit => 6
+    :too_much_sugar => 7
   }
 }
 
@@ -176,19 +199,20 @@ fn Recipe.fault(self, request: Request) -> Fault? {
   if @water.is_negative() { return :negative_water }
   if @batch.is_below(@solids(request)) { return :boiled_dry }
   if not @fruit.is_positive() { return :no_fruit }
+  if request.sugar_limit is some(limit) and limit.is_below(@sugar) { return :too_much_sugar }
   none
 }
 
 // Returns the recipe in whole grams.
 pub fn plan(request: Request, batch: Weight) -> Recipe fails Rejection {
-  // A target is rejected just when the exact or the rounded recipe has a fault.
+  // A target is rejected just when the exact recipe isn't possible or the rounded one has a fault.
   spec ideal = exact_recipe(request, batch)
-  claim succeeds == (is_faultless(ideal, request) and is_faultless(ideal.rounded(), request))
+  claim succeeds == (is_possible(ideal, request) and is_faultless(ideal.rounded(), request))
 
-  // The reason is the exact recipe's first fault, or if it has none, the rounded recipe's.
+  // The reason is the exact recipe's first fault, or if it's possible, the rounded recipe's.
   claim if fails Rejection { fault, stage, recipe } {
     is_first_fault(recipe, request, fault)
-      and (stage is :rounded) == is_faultless(ideal, request)
+      and (stage is :rounded) == is_possible(ideal, request)
       and recipe == if stage is :exact { ideal } else { ideal.rounded() }
   }
 
@@ -223,7 +247,9 @@ pub fn plan(request: Request, batch: Weight) -> Recipe fails Rejection {
 
   exact = exact_recipe(request, batch)
   proof if batch.places == 0 { limits.exact_faults(exact, request, batch.top()) }
-  if exact.fault(request) is some(fault) { fail Rejection { fault, stage: :exact, recipe: exact } }
+  if exact.fault(request) is some(fault) and fault is not :too_much_sugar {
+    fail Rejection { fault, stage: :exact, recipe: exact }
+  }
 
   rounded = exact.rounded()
   proof if batch.places == 0 { limits.rounded_faults(rounded, request, batch.top()) }

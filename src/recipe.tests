@@ -99,3 +99,28 @@ test "of several faults, the first is the reason" {
   // Its batch also rounds to 0 g, but the exact recipe is checked first.
   expect reason_for("0.1 10 10 0.4 0") == (:exact, :negative_water)
 }
+
+test "the sugar limit may be met, and goes by the sugar in whole grams" {
+  expect planned("1000 9.5 65 1500 45 880") == "1000 + 880 - 380 = 1500"
+  expect reason_for("1000 9.5 65 1500 45 879") == (:rounded, :too_much_sugar)
+
+  // The exact sugar is just under 874.5 g in the first, and just that in the second.
+  expect planned("1005 10.000000000000000000001 65 1500 45 874") == "1005 + 874 - 379 = 1500"
+  expect reason_for("1005 10 65 1500 45 874") == (:rounded, :too_much_sugar)
+
+  // The exact sugar is 0.26 g, and then 0.65 g.
+  expect planned("1000 13 65 200.4 45 0") == "1000 + 0 - 800 = 200"
+  expect reason_for("1000 13 65 201 45 0") == (:rounded, :too_much_sugar)
+}
+
+test "any other fault, exact or rounded, comes before too much sugar" {
+  (figures, stage, fault) = each(
+    ("449.9 10 65 1000 45", Stage.exact, Fault.too_little_fruit),
+    ("400 10 63.99 1000 35", Stage.exact, Fault.negative_water),
+    ("450.4 10 65 1000 45.04", Stage.rounded, Fault.too_little_fruit),
+    ("100.4 0 50 200.8 45", Stage.rounded, Fault.negative_water),
+    ("1005 10 100 500 45", Stage.rounded, Fault.boiled_dry),
+    ("0.4 10 99 10 0", Stage.rounded, Fault.no_fruit),
+  )
+  expect reason_for("{figures} 0") == (stage, fault)
+}

@@ -147,6 +147,7 @@ fn fault_text(fault: Fault, jam: Recipe, request: Request) -> Text {
       result.contains("negative evaporation") and result.contains("({shortfall(jam.water)} g)")
     :boiled_dry => result.contains("{jam.water} g of water boiled off")
     :no_fruit => result.contains("no fruit")
+    :too_much_sugar => result.contains("{jam.sugar} g of sugar")
   }
 
   match fault {
@@ -161,6 +162,10 @@ fn fault_text(fault: Fault, jam: Recipe, request: Request) -> Text {
     :boiled_dry =>
       "it would need {jam.water} g of water boiled off, which is more than the fruit holds"
     :no_fruit => "there would be no fruit"
+    :too_much_sugar => {
+      limit = request.sugar_limit else panic("only a limit makes it too much")
+      "it would need {jam.sugar} g of sugar, and the limit is {limit.round(0, :floor)} g"
+    }
   }
 }
 
@@ -169,17 +174,15 @@ fn rejection_text(rejection: Rejection, request: Request) -> Text {
 
   // The fault's words are given whole, and follow a mention of rounding just when it's to blame.
   spec words = fault_text(rejection.fault, rejection.recipe, request)
-  claim if rejection.stage is :exact {
+  claim if rejection.stage is :exact or rejection.fault is :too_much_sugar {
     result == words
   } else {
     result.starts_with("once rounded") and result.ends_with(words)
   }
 
   reason = fault_text(rejection.fault, rejection.recipe, request)
-  match rejection.stage {
-    :exact => reason
-    :rounded => "once rounded to whole grams, {reason}"
-  }
+  if rejection.stage is :exact or rejection.fault is :too_much_sugar { return reason }
+  "once rounded to whole grams, {reason}"
 }
 
 fn ending_text(working: Range?) -> Text {

@@ -65,3 +65,15 @@ test "a rejection says when rounding caused it" {
     == "once rounded to whole grams, it would need 905 g of water boiled off, "
       + "which is more than the fruit holds"
 }
+
+test "too much sugar quotes whole grams, and never blames rounding" {
+  // The exact sugar is 1621.56 g.
+  limit = each("1621", "1621.0", "01621.")
+  expect answer("1200 9.3 65 2666.4 45 {limit}")
+    == "it would need 1622 g of sugar, and the limit is 1621 g"
+}
+
+test "a sugar limit of 0 is shown as 0, however it's written" {
+  expect answer("1000 9.5 65 1500 45 {each("0", ".00", "-0", "-0.0")}")
+    == "it would need 880 g of sugar, and the limit is 0 g"
+}
