@@ -52,6 +52,15 @@ fn more_than(percent: Number, weight: Number) -> Check {
   Check { rate, room: room.sub_int(1) }
 }
 
+fn less_than(percent: Number, weight: Number) -> Check {
+  claim every batch: Whole {
+    result.passes(batch.grams) == share(value(percent), batch.grams).is_below(value(weight))
+  }
+
+  Check { rate, room } = at_most(percent, weight)
+  Check { rate, room: room.sub_int(1) }
+}
+
 // Returns the batches that pass `check`, or none if none of them does.
 fn Range.passing(take self, check: Check) -> Range? {
   proved require @has(@smallest.value())
@@ -125,7 +134,11 @@ pub fn working(request: Request) -> Range? {
   prove value(half_gram) == share(integer(50), 1)
   dry_limit = whole_solids.minus(solids).minus(half_gram)
   prove value(dry_limit) == limits.dry_limit(request)
-  range.passing(more_than(water_percent, dry_limit))
+  range = try range.passing(more_than(water_percent, dry_limit))
+
+  // The sugar rounds to more than its limit once it's half a gram over.
+  sugar_limit = request.sugar_limit else return range
+  range.passing(less_than(request.target_brix, solids.plus(sugar_limit).plus(half_gram)))
 }
 
 // Every whole-gram batch that's offered gets a recipe, and no other does.

@@ -217,11 +217,11 @@ pub fn plan(request: Request, batch: Weight) -> Recipe fails Rejection {
   }
 
   // A batch of whole grams works just when it's within the limits, and one that's only too large is
-  // rejected for one of two reasons.
+  // rejected for one of three reasons.
   claim if batch.places == 0 { succeeds == limits.works(request, batch.top()) }
   claim if fails Rejection { fault, .. } and batch.places == 0 {
     if limits.rounded_fruit(request) >= 1 and limits.is_large_enough(request, batch.top()) {
-      fault is :too_little_fruit | :negative_water
+      fault is :too_little_fruit | :negative_water | :too_much_sugar
     }
   }
 

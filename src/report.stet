@@ -114,11 +114,13 @@ fn limit_line(limit: Limit?) -> Text {
   claim result.is_empty() == (limit is none)
   claim result.ends_with("the fruit minimum") == (limit is some(:fruit_minimum))
   claim result.ends_with("the water in the fruit") == (limit is some(:water_in_fruit))
+  claim result.ends_with("the sugar limit") == (limit is some(:sugar_limit))
 
   match limit {
     none => ""
     some(:fruit_minimum) => "\nLimited by         the fruit minimum"
     some(:water_in_fruit) => "\nLimited by         the water in the fruit"
+    some(:sugar_limit) => "\nLimited by         the sugar limit"
   }
 }
 

@@ -38,7 +38,7 @@ pub proof fn range_is_as_stated(figure: Number) {
 }
 
 // What stops the largest batch from being any larger.
-pub type Limit = fruit_minimum | water_in_fruit
+pub type Limit = fruit_minimum | water_in_fruit | sugar_limit
 
 // Only the largest batch has a `limit`.
 pub data Plan { recipe: Recipe, limit: Limit? }
@@ -73,7 +73,8 @@ fn limit_on(request: Request, too_large: big.Integer) -> Limit {
     return match rejection.fault {
       :too_little_fruit => :fruit_minimum
       :negative_water => :water_in_fruit
-      else => panic("only those two faults come from being too large")
+      :too_much_sugar => :sugar_limit
+      else => panic("only those three faults come from being too large")
     }
   }
 
@@ -108,6 +109,7 @@ fn plan_largest(request: Request, jar: Jar?) -> Plan fails Refusal {
         and match result.limit {
           some(:fruit_minimum) => rejection.fault is :too_little_fruit
           some(:water_in_fruit) => rejection.fault is :negative_water
+          some(:sugar_limit) => rejection.fault is :too_much_sugar
           none => false
         }
     }
