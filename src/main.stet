@@ -4,7 +4,7 @@ import io
 import system
 import ./jars { Jar }
 import ./number { Number }
-import ./recipe { Brix, FruitContent, Request, Weight }
+import ./recipe { Brix, FruitContent, Request, SugarLimit, Weight }
 import ./report
 import ./sizing { Batch }
 
@@ -16,6 +16,7 @@ data Options {
   batch: Batch,  // the finished weight wanted, or max for the largest that works
   min_fruit: FruitContent,  // the least fruit allowed per 100 g of finished jam
   jar: Jar?,  // the whole grams of jam in one jar: counts the jars, and max fills whole ones
+  sugar_limit: SugarLimit?,  // the most sugar that a recipe may use, in whole grams
 }
 
 Options is cli.Cli {
@@ -24,7 +25,8 @@ Options is cli.Cli {
   target_brix as "--target-brix BRIX",
   batch as "--batch GRAMS",
   min_fruit as "--min-fruit GRAMS",
-  jar as "--jar GRAMS"
+  jar as "--jar GRAMS",
+  sugar_limit as "--sugar-limit GRAMS"
 }
 
 const rejected_code: u8 = 1
@@ -36,6 +38,7 @@ spec fn Options.asks_for(self, request: Request, batch: Batch, jar: Jar?) -> Boo
     and batch == @batch
     and request.min_fruit == @min_fruit
     and jar == @jar
+    and request.sugar_limit == @sugar_limit
 }
 
 fn main() -> u8 {
@@ -84,8 +87,8 @@ fn main() -> u8 {
   claim never panics except [Number.plus, Number.percent_of, "deep recursion"]
 
   options = cli.read<Options>("jam", reject_repeats: true) catch e { return cli.report(e) }
-  Options { fruit, fruit_brix, target_brix, batch, min_fruit, jar } = take options
-  request = Request { fruit, fruit_brix, target_brix, min_fruit, sugar_limit: none }
+  Options { fruit, fruit_brix, target_brix, batch, min_fruit, jar, sugar_limit } = take options
+  request = Request { fruit, fruit_brix, target_brix, min_fruit, sugar_limit }
 
   plan = sizing.plan(request, batch, jar) catch refusal {
     reason = report.refusal_text(refusal, request)

@@ -4,10 +4,11 @@ import server/scenarios { CommandResult, run_command }
 fn with_tool(scene: fn()) { scenarios.run(main, autostart: false, scene) }
 
 // Takes "FRUIT FRUIT_BRIX TARGET_BRIX BATCH MIN_FRUIT", and then any JAR.
-fn run_jam(figures: Str) -> CommandResult {
+fn run_jam(figures: Str, sugar_limit: Str? = none) -> CommandResult {
   names = ["fruit", "fruit-brix", "target-brix", "batch", "min-fruit", "jar"]
   var arguments = ""
   for at, figure in figures.words().list() { arguments.add("--{names[at]} {figure} ") }
+  if sugar_limit is some(grams) { arguments.add("--sugar-limit {grams}") }
   run_command(arguments)
 }
 
@@ -192,6 +193,87 @@ test "any other reason comes before having no fruit" with scenarios {
   })
 }
 
+test "a recipe within the sugar limit is printed as usual" with scenarios {
+  (figures, sugar_limit, sugar) = each(
+    ("1000 9.5 65 1500 45", "3000", " 880"),
+    // The exact sugar is 880.26 g.
+    ("1000 9.5 65 1500.4 45 340", "880.0", " 880"),
+    ("1000 13 65 200 45", "0", "   0"),
+    // A gram more has too little fruit as well, and that reason comes first.
+    ("2350 8.5 65 max 45", "3195", "3195"),
+  )
+  with_tool(() => {
+    stdout = run_jam(figures).stdout
+    expect stdout.contains("Sugar to add       {sugar} g\n")
+    expect run_jam(figures, sugar_limit) == CommandResult { stdout }
+  })
+}
+
+test "a batch that needs more sugar is rejected, and only smaller ones are offered" with scenarios {
+  stderr = "jam: rejected: it would need 1622 g of sugar, and the limit is 1621 g; "
+    + "whole-gram batches from 172 g to 2666 g would work\n"
+  with_tool(() => {
+    expect run_jam("1200 9.3 65 2666.4 45", "1621.0") == CommandResult { exit_code: 1, stderr }
+  })
+}
+
+test "another fault is given before too much sugar, but its ending keeps to the limit"
+    with scenarios {
+  stderr = "jam: rejected: there would be too little fruit: "
+    + "1000 g in a 2500 g batch is 40.00 g per 100 g, and the minimum is 45; "
+    + "whole-gram batches from 147 g to 2222 g would work\n"
+  with_tool(() => {
+    expect run_jam("1000 9.5 65 2500 45", "1400") == CommandResult { exit_code: 1, stderr }
+    expect run_jam("1000 9.5 65 2500 45", "880")
+      == CommandResult { exit_code: 1, stderr: stderr.replace("2222", "1500") }
+  })
+}
+
+test "max keeps within the sugar limit" with scenarios {
+  (start, largest, rest, sugar_limit, limit) = each(
+    ("2350 8.5 65", 4923, "45", "3000", "the sugar limit"),
+    ("2350 8.5 65", 4760, "45 340", "3000", "the sugar limit"),
+    // A jar more would have too little fruit as well, and that reason comes first.
+    ("2350 8.5 65", 4500, "45 900", "3000", "the fruit minimum"),
+    // With no limit, this has no largest batch.
+    ("1000 9.5 100", 595, "0", "500", "the sugar limit"),
+  )
+  with_tool(() => {
+    plain = run_jam("{start} {largest} {rest}").stdout
+    expect run_jam("{start} max {rest}", sugar_limit)
+      == CommandResult { stdout: "{plain}Limited by         {limit}\n" }
+  })
+}
+
+test "max is rejected if the sugar limit leaves no batch, or no whole jar" with scenarios {
+  (sugar_limit, reason) = each(
+    ("0", "there is no largest batch; no whole-gram batch would work"),
+    (
+      "100",
+      "no whole number of jars can be made; whole-gram batches from 147 g to 300 g would work",
+    ),
+  )
+  with_tool(() => {
+    expect run_jam("1000 9.5 65 max 45 340", sugar_limit)
+      == CommandResult { exit_code: 1, stderr: "jam: rejected: {reason}\n" }
+  })
+}
+
+test "a bad sugar limit is named, and exits with 2" with scenarios {
+  (sugar_limit, message) = each(
+    ("880.5", ": has to be a whole number, 0 or more"),
+    ("880.000000000000000000001", ": has to be a whole number, 0 or more"),
+    ("-1", ": has to be a whole number, 0 or more"),
+    ("3kg", " has to be a number, such as 1000 or 9.5"),
+    ("3e3", " has to be a number, such as 1000 or 9.5"),
+    ("max", " has to be a number, such as 1000 or 9.5"),
+  )
+  with_tool(() => {
+    expect run_jam("1000 9.5 65 1500 45", sugar_limit)
+      == CommandResult { exit_code: 2, stderr: "jam: --sugar-limit{message} (see --help)\n" }
+  })
+}
+
 test "the ends of each range are allowed, and so is a minimum above 100" with scenarios {
   figures =
     each("100 0 0 50 0", "100 100 100 100 100", "1200 10 65 1000 120", "100000 0 50 10 1000000")
@@ -231,12 +313,13 @@ test "the help says what each option is" with scenarios {
   stdout = """
     usage: jam [options]
     Works out how much sugar to add and how much water to boil off for a batch of jam.
-      --fruit GRAMS       the weight of the fruit (required)
-      --fruit-brix BRIX   the fruit's Brix, from 0 to 100 (required)
-      --target-brix BRIX  the Brix wanted in the finished jam, from 0 to 100 (required)
-      --batch GRAMS       the finished weight wanted, or max for the largest that works (required)
-      --min-fruit GRAMS   the least fruit allowed per 100 g of finished jam (required)
-      --jar GRAMS         the whole grams of jam in one jar: counts the jars, and max fills whole ones
+      --fruit GRAMS        the weight of the fruit (required)
+      --fruit-brix BRIX    the fruit's Brix, from 0 to 100 (required)
+      --target-brix BRIX   the Brix wanted in the finished jam, from 0 to 100 (required)
+      --batch GRAMS        the finished weight wanted, or max for the largest that works (required)
+      --min-fruit GRAMS    the least fruit allowed per 100 g of finished jam (required)
+      --jar GRAMS          the whole grams of jam in one jar: counts the jars, and max fills whole ones
+      --sugar-limit GRAMS  the most sugar that a recipe may use, in whole grams
       -h, --help
 
     """
@@ -255,6 +338,10 @@ test "a repeated option is named, and exits with 2" with scenarios {
     ("--min-fruit", "--min-fruit 35 --fruit 400 --fruit-brix 10 --batch 1000"),
     ("--batch", "--batch max --fruit 1000 --fruit-brix 9.5 --batch max"),
     ("--jar", "--jar 340 --fruit 1000 --fruit-brix 9.5 --batch 1500 --jar=340"),
+    (
+      "--sugar-limit",
+      "--sugar-limit 3000 --fruit 1000 --fruit-brix 9.5 --batch 1500 --sugar-limit 3000",
+    ),
   )
   with_tool(() => {
     expect run_command("{start} --target-brix 65 --min-fruit 45") == given_twice(option)
