@@ -426,6 +426,7 @@ type WeightThousandths = Int where 1 <= it <= 3_000_000
 type BrixThousandths = Int where 0 <= it <= 100_000
 type ContentThousandths = Int where 0 <= it <= 150_000
 type JarGrams = Int where 1 <= it <= 1000
+type SugarGrams = Int where 0 <= it <= 3000
 
 data Sample {
   fruit: WeightThousandths,
@@ -434,6 +435,7 @@ data Sample {
   batch: WeightThousandths,
   min_fruit: ContentThousandths,
   jar: JarGrams? = none,
+  sugar_limit: SugarGrams? = none,
 }
 
 // A figure as it's typed, with one, two or three decimal places.
@@ -448,6 +450,14 @@ fn hundredths(count: Int) -> Text { "{count / 100}.{(count % 100).zero_pad(2)}" 
 type Outcome = recipe(Text) | rejected(Text)
 
 fn Outcome.blames(self, words: Str) -> Bool { self is :rejected(reason) and reason.contains(words) }
+
+// What a batch that's too large is limited by.
+fn Outcome.limit(self) -> Str? {
+  if @blames("too little fruit") { return "the fruit minimum" }
+  if @blames("negative evaporation") { return "the water in the fruit" }
+  if @blames("g of sugar") { return "the sugar limit" }
+  none
+}
 
 fn rejected_once_rounded(reason: Str) -> Outcome {
   :rejected("once rounded to whole grams, {reason}")
@@ -510,6 +520,9 @@ fn Sample.outcome(self, wanted: Int) -> Outcome {
   }
 
   if fruit == 0 { return rejected_once_rounded("there would be no fruit") }
+  if @sugar_limit is some(limit) and sugar > limit {
+    return :rejected("it would need {sugar} g of sugar, and the limit is {limit} g")
+  }
 
   brix_thousandths = (fruit * @fruit_brix + 100_000 * sugar) / batch
   brix = hundredths((brix_thousandths + 5) / 10)
@@ -551,9 +564,7 @@ fn Sample.working(self) -> (Int, Int?)? {
       and not outcome.blames("more than the fruit holds")
   )
   if @outcome(1000 * smallest) is :rejected(_) { return none }
-  too_large = @first_batch(
-    outcome => outcome.blames("too little fruit") or outcome.blames("negative evaporation")
-  )
+  too_large = @first_batch(outcome => outcome.limit() is not none)
   (smallest, if too_large == endless { none } else { too_large - 1 })
 }
 
@@ -582,16 +593,16 @@ fn Sample.expected_for_max(self) -> CommandResult {
   if grams < smallest { return @rejected("no whole number of jars can be made") }
   :recipe(lines) = @outcome(1000 * grams) else panic("there's a gap in the batches that work")
   next = @outcome(1000 * (grams + step))
-  expect next.blames("too little fruit") or next.blames("negative evaporation")
-  limit = if next.blames("too little fruit") { "fruit minimum" } else { "water in the fruit" }
-  CommandResult { stdout: "{lines}Limited by         the {limit}\n" }
+  limit = next.limit() else panic("the next batch up isn't rejected for being too large")
+  CommandResult { stdout: "{lines}Limited by         {limit}\n" }
 }
 
 fn Sample.compare_with_model(self) {
   start = "{typed(@fruit)} {typed(@fruit_brix)} {typed(@target_brix)}"
   jar = @jar.map(grams => typed(1000 * grams)) else ""
-  expect run_jam("{start} {typed(@batch)} {typed(@min_fruit)} {jar}") == @expected()
-  expect run_jam("{start} max {typed(@min_fruit)} {jar}") == @expected_for_max()
+  sugar_limit = @sugar_limit.map(grams => typed(1000 * grams))
+  expect run_jam("{start} {typed(@batch)} {typed(@min_fruit)} {jar}", sugar_limit) == @expected()
+  expect run_jam("{start} max {typed(@min_fruit)} {jar}", sugar_limit) == @expected_for_max()
 }
 
 // Ties and limits are met far more often by figures with one decimal place.
@@ -603,13 +614,17 @@ fn Sample.in_tenths(self) -> Sample {
     batch: @batch.round_up(100),
     min_fruit: @min_fruit.round_up(100),
     jar: @jar,
+    sugar_limit: @sugar_limit,
   }
 }
 
 test "matches the model" (sample: Sample) with scenarios {
   with_tool(() => {
-    sample.compare_with_model()
-    sample.in_tenths().compare_with_model()
+    for sugar_limit in [none, sample.sugar_limit] {
+      limited = Sample { ..sample, sugar_limit }
+      limited.compare_with_model()
+      limited.in_tenths().compare_with_model()
+    }
   })
 }
 
@@ -656,6 +671,20 @@ test "matches the model where every decimal place has to be quoted" with scenari
     target_brix: each(5125, 65_125),
     batch: each(1, 1_000_375, 2_500_375),
     min_fruit: each(15_125, 45_125),
+  }
+
+  with_tool(() => sample.compare_with_model())
+}
+
+test "matches the model where the sugar is within a gram of its limit" with scenarios {
+  // At 50 Brix, these need from 499.45 g to 501.5 g of sugar.
+  sample = Sample {
+    fruit: each(1_000_000, 1_000_500),
+    fruit_brix: 10_000,
+    target_brix: each(50_000, 100_000),
+    batch: each(1_199_000, 1_200_999, 1_201_000, 1_203_000),
+    min_fruit: each(0, 83_300),
+    sugar_limit: each(499, 500, 501),
   }
 
   with_tool(() => sample.compare_with_model())
