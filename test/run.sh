@@ -90,3 +90,27 @@ expect_exit 1 timeout 10 "$PROGRAM" --fruit "1$long" --fruit-brix "10.$long" \
   --target-brix "99.$nines" --batch "0.${long}1" --min-fruit "0.$long"
 sed 's/.*; //' err > ending
 printf '%s\n' "whole-gram batches from 1${long#00}1 g to $largest g would work" | cmp - ending
+
+# A sugar limit can be as long, and still counts to the gram.
+with_sugar_limit() {
+  timeout 10 "$PROGRAM" --fruit "1$long" --fruit-brix "0.$long" --target-brix "50.$long" \
+    --min-fruit "0.$long" --sugar-limit "$@"
+}
+
+expect_exit 0 with_sugar_limit "$nines" --batch max
+sed "s/  */ /g" out | sed -n '2p;4p;8,$p' > sizes
+printf '%s\n' "Sugar to add $nines g" "Finished batch 1${nines%9}8 g" \
+  'Limited by the sugar limit' | cmp - sizes
+
+expect_exit 1 with_sugar_limit "$nines" --batch "1$nines"
+cmp /dev/null out
+printf '%s %s\n' "jam: rejected: it would need 1$long g of sugar, and the limit is $nines g;" \
+  "whole-gram batches from 1 g to 1${nines%9}8 g would work" | cmp - err
+
+# Its decimal places are all read, and none is shown.
+expect_exit 1 with_sugar_limit "5.$long" --batch 11
+echo 'jam: rejected: it would need 6 g of sugar, and the limit is 5 g;' \
+  'whole-gram batches from 1 g to 10 g would work' | cmp - err
+
+expect_exit 2 with_sugar_limit "5.${long}1" --batch 10
+expect_text err '--sugar-limit: has to be a whole number, 0 or more'
