@@ -138,7 +138,9 @@ pub fn working(request: Request) -> Range? {
 
   // The sugar rounds to more than its limit once it's half a gram over.
   sugar_limit = request.sugar_limit else return range
-  range.passing(less_than(request.target_brix, solids.plus(sugar_limit).plus(half_gram)))
+  solids_limit = solids.plus(sugar_limit).plus(half_gram)
+  prove value(solids_limit) == limits.solids_limit(request, value(sugar_limit))
+  range.passing(less_than(request.target_brix, solids_limit))
 }
 
 // Every whole-gram batch that's offered gets a recipe, and no other does.

@@ -25,6 +25,17 @@ pub spec fn dry_limit(request: Request) -> Fraction {
     .minus(share(integer(50), 1))
 }
 
+// A batch with this many solids, or more, has too much sugar once it's rounded.
+pub spec fn solids_limit(request: Request, sugar_limit: Fraction) -> Fraction {
+  fruit_solids(request).plus(sugar_limit).plus(share(integer(50), 1))
+}
+
+pub spec fn is_within_sugar_limit(request: Request, grams: Int) -> Bool {
+  if request.sugar_limit is some(limit) {
+    share(value(request.target_brix), grams).is_below(solids_limit(request, value(limit)))
+  }
+}
+
 pub spec fn is_large_enough(request: Request, grams: Int) -> Bool {
   grams >= 1
     and not share(value(request.target_brix), grams).is_below(fruit_solids(request))
@@ -36,6 +47,7 @@ pub spec fn is_small_enough(request: Request, grams: Int) -> Bool {
   not value(request.fruit).is_below(least_fruit)
     and not integer(rounded_fruit(request)).is_below(least_fruit)
     and not value(request.fruit).minus(fruit_solids(request)).is_below(jam_water(request, grams))
+    and is_within_sugar_limit(request, grams)
 }
 
 pub spec fn works(request: Request, grams: Int) -> Bool {
@@ -98,6 +110,7 @@ pub proof fn rounded_faults(rounded: Recipe, request: Request, grams: Int) {
     == integer(rounded_fruit(request)).is_below(share(value(request.min_fruit), grams))
   claim has_fault(rounded, request, :boiled_dry)
     == not dry_limit(request).is_below(jam_water(request, grams))
+  claim has_fault(rounded, request, :too_much_sugar) == not is_within_sugar_limit(request, grams)
 
   fruit = rounded.fruit.top()
   sugar = rounded.sugar.top()
@@ -115,6 +128,9 @@ pub proof fn rounded_faults(rounded: Recipe, request: Request, grams: Int) {
   prove solids_in(rounded, request) == solids.plus(integer(sugar))
   whole_grams_hold(solids, sugar, grams)
   sugar_leaves_room(wanted, fruit_solids(request), sugar, solids.ceiling(), grams)
+  if request.sugar_limit is some(limit) {
+    sugar_fits_limit(wanted, fruit_solids(request), sugar, value(limit))
+  }
 }
 
 // In these lemmas, `wanted` is the solids in the jam, and `solids` is those in the fruit.
@@ -162,4 +178,23 @@ proof fn sugar_leaves_room(wanted: Fraction, solids: Fraction, sugar: Int, room:
 
   bottom = wanted.bottom * solids.bottom
   if room + sugar <= grams { mul_monotonic(sugar, grams - room, bottom) }
+}
+
+proof fn sugar_fits_limit(wanted: Fraction, solids: Fraction, sugar: Int, limit: Fraction) {
+  require wanted.bottom > 0, solids.bottom > 0, limit.bottom > 0, limit.top % limit.bottom == 0
+  require not wanted.is_below(solids), wanted.minus(solids).rounds_to(sugar)
+  claim limit.is_below(integer(sugar))
+    == not wanted.is_below(solids.plus(limit).plus(share(integer(50), 1)))
+
+  grams = limit.top / limit.bottom
+  bottom = wanted.bottom * solids.bottom
+  prove limit.top == grams * limit.bottom
+  prove limit.is_below(integer(sugar)) == (grams < sugar)
+  if sugar <= grams {
+    mul_monotonic(sugar, grams, bottom)
+  } else {
+    mul_monotonic(grams + 1, sugar, bottom)
+  }
+
+  prove (sugar <= grams) == (2 * wanted.minus(solids).top < (2 * grams + 1) * bottom)
 }

@@ -2,6 +2,7 @@
 import cli
 import io
 import system
+import ./fraction { value }
 import ./jars { Jar }
 import ./number { Number }
 import ./recipe { Brix, FruitContent, Request, SugarLimit, Weight }
@@ -58,6 +59,13 @@ fn main() -> u8 {
 
   claim before report.refusal_text(worded, planned) {
     any sizing.plan(asked, _, _) failed answer { asked == planned and answer == worded }
+  }
+
+  // No recipe is worded that has more sugar to add than the limit on the command line.
+  claim before report.answer_text(worded, _, _) {
+    any cli.read<Options>(_, _, _, _, _) returned given {
+      if given.sugar_limit is some(limit) { not value(limit).is_below(value(worded.recipe.sugar)) }
+    }
   }
 
   // A recipe's wording is printed just once, and a rejection prints no recipe.

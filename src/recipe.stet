@@ -240,6 +240,11 @@ pub fn plan(request: Request, batch: Weight) -> Recipe fails Rejection {
   // There's at least a gram of fruit, whatever the minimum is.
   claim if succeeds { result.fruit.top() >= 1 }
 
+  // There's never more sugar to add than the limit.
+  claim if succeeds and request.sugar_limit is some(limit) {
+    result.sugar.top() * limit.bottom() <= limit.top()
+  }
+
   // Nobody is told to boil off more water than their fruit holds.
   claim if succeeds {
     not water_in_fruit(result, request).is_below(value(result.water))

@@ -150,6 +150,8 @@ fn fault_text(fault: Fault, jam: Recipe, request: Request) -> Text {
     :boiled_dry => result.contains("{jam.water} g of water boiled off")
     :no_fruit => result.contains("no fruit")
     :too_much_sugar => result.contains("{jam.sugar} g of sugar")
+      and request.sugar_limit is some(limit)
+      and result.ends_with("the limit is " + signed_decimal(limit.top() / limit.bottom()) + " g")
   }
 
   match fault {
