@@ -17,8 +17,8 @@ Build it with `stet release -o out/jam`, and then:
     $ out/jam --fruit 1000 --fruit-brix 9.5 --target-brix 65 --batch 2500 --min-fruit 45
     jam: rejected: there would be too little fruit: 1000 g in a 2500 g batch is 40.00 g per 100 g, and the minimum is 45; whole-gram batches from 147 g to 2222 g would work
 
-All the options but `--jar` are required, and one that's given more than once is refused, even with
-the same value. Each figure is a plain decimal, with as many digits as you like.
+All the options but `--jar` and `--sugar-limit` are required, and one that's given more than once is
+refused, even with the same value. Each figure is a plain decimal, with as many digits as you like.
 
 | Option | What it is | Range |
 |-|-|-|
@@ -28,6 +28,7 @@ the same value. Each figure is a plain decimal, with as many digits as you like.
 | `--batch` | the finished weight wanted, in grams | more than 0, or `max` |
 | `--min-fruit` | the fewest grams of fruit used per 100 g of jam | 0 or more, even above 100 |
 | `--jar` | the weight of jam in one jar, in grams | a whole number, 1 or more |
+| `--sugar-limit` | the most sugar that a recipe may use, in grams | a whole number, 0 or more |
 
 The fruit, sugar and batch are rounded to the nearest gram, with a half going up. The water is
 whatever makes them add up, so it can be up to 1.5 g from its exact figure.
@@ -37,8 +38,15 @@ what's left. It never changes a batch that you give as a number.
 
     Jars               4 of 340 g, and 140 g over
 
-A whole-gram batch *works* if giving it as `--batch` gets a recipe, with the same other four
-figures. Every rejection ends with all the batches that work, in one of three ways:
+`--sugar-limit` says how much sugar you have. It goes by "Sugar to add" as it would be shown, so a
+recipe that needs just the limit is fine. A batch that needs more is rejected, with this reason if it
+has no other fault. The sugar is never cut to fit, since the jam would then miss its Brix.
+
+    $ out/jam --fruit 2350 --fruit-brix 8.5 --target-brix 65 --batch 5222 --min-fruit 45 --sugar-limit 3000
+    jam: rejected: it would need 3195 g of sugar, and the limit is 3000 g; whole-gram batches from 308 g to 4923 g would work
+
+A whole-gram batch *works* if giving it as `--batch` gets a recipe, with the same other four figures
+and any sugar limit. Every rejection ends with all the batches that work, in one of three ways:
 
     ; whole-gram batches from 308 g to 5222 g would work
     ; whole-gram batches of 95 g or more would work
@@ -59,9 +67,10 @@ whole number of jars:
     Limited by         the fruit minimum
 
 It's limited by "the fruit minimum" if one gram more, or one jar more, would be rejected for too
-little fruit, and by "the water in the fruit" if for negative evaporation. It's rejected with "there
-is no largest batch" if no batch works or there's no upper end, and otherwise with "no whole number
-of jars can be made" if none that works fills whole jars.
+little fruit, by "the water in the fruit" if for negative evaporation, and by "the sugar limit" if
+for too much sugar. It's rejected with "there is no largest batch" if no batch works or there's no
+upper end, and otherwise with "no whole number of jars can be made" if none that works fills whole
+jars.
 
 The exit code is 0 for a recipe, 1 for a rejected target and 2 for a bad, repeated or missing option.
 A rejection goes to standard error. If the recipe can't be written, as on a full disk, the exit code
@@ -79,9 +88,10 @@ The recipe (src/recipe.stet):
 - You get no recipe that has no fruit or too little, negative sugar, negative evaporation, an empty
   batch or a Brix above 100, either before or after rounding. Each has at least 1 g of fruit,
   whatever your minimum is, and none boils off more water than its fruit holds.
+- You get no recipe with more sugar to add than your limit, whether the batch is a number or `max`.
 - A batch given as a number is rejected only if it has one of those faults. The fault that's chosen
   is the exact recipe's first, in the order in NOTES.md, or if that has none, the rounded recipe's
-  first.
+  first. Too much sugar comes last, and only counts once it's rounded and if you gave a limit.
 
 The batches that work (src/batches.stet, src/sizing.stet and src/jars.stet):
 
@@ -89,7 +99,7 @@ The batches that work (src/batches.stet, src/sizing.stet and src/jars.stet):
 - `max` gives you a batch that works and no larger one does, counting in whole jars if you gave a
   jar. Its recipe is the one that its number would get.
 - "Limited by" goes by the reason that a batch one gram or one jar larger is given, which is always
-  too little fruit or negative evaporation.
+  too little fruit, negative evaporation or too much sugar.
 - `max` says that there's no largest batch just when there's none. Its only other rejection is for
   when no batch that works is a whole number of jars.
 - A batch that you give as a number gets the same recipe or rejection with or without a jar.
@@ -100,8 +110,8 @@ What you type and see:
 
 - Every plain decimal is read as a number, and nothing else is. A number is read and written at its
   exact value. The only other thing that's read as a batch is `max`.
-- The checks on a weight, a batch, a Brix, a minimum and a jar allow just the ranges in the table
-  above.
+- The checks on a weight, a batch, a Brix, a minimum, a jar and a sugar limit allow just the ranges
+  in the table above.
 - Once your options are accepted, those same figures are planned. A recipe is then printed
   once, with nothing else on standard output, and exit code 0. A rejection prints nothing there. Its
   whole message is reported once, and its exit code is 1.
@@ -110,7 +120,8 @@ What you type and see:
   the nearest hundredth, and the fruit content is rounded down.
 - The figure for the fruit content is below your minimum just when there really is too little fruit.
 - A rejection for a fault names it and, unless that's having no fruit, quotes the figure that
-  shows it. If the fault is the rounded recipe's, it says so first.
+  shows it. If the fault is the rounded recipe's, it says so first, unless it's too much sugar. That
+  reason ends with your limit, in whole grams.
 - A negative weight is rounded away from zero to two places, so it stays negative.
 
 No options can crash it, except by using up its memory or stack, or inside `Number.plus` or
@@ -124,13 +135,14 @@ No options can crash it, except by using up its memory or stack, or inside `Numb
   option.
 - The rest of the words in a recipe or a rejection, and the figures that they repeat, such as your
   target and your minimum.
+- That without `--sugar-limit`, every recipe and rejection is word for word what it was before.
 - That figures of 130,000 digits are answered in seconds.
 - That long figures don't use up the memory or the stack, or overflow the counts of decimal places
   that those two functions add.
 
 The tests compare all that the command prints with a plain model of the spec, on figures with up to
-three decimal places. That's done for both a given batch and `max`, with and without a jar. A script
-runs recipes, `max` and rejections with figures of 130,000 digits.
+three decimal places. That's done for both a given batch and `max`, with and without a jar and a
+sugar limit. A script runs recipes, `max` and rejections with figures of 130,000 digits.
 
 ## What's checked at run time
 
