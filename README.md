@@ -78,30 +78,35 @@ is 101.
 
 ## What's proved
 
-These hold for figures of any size, in every run that doesn't crash or lose its output.
+These hold for figures of any size, in every run that doesn't crash or lose its output. They start
+from your options as they were read: finding each one on the command line is only tested.
 
 The recipe (src/recipe.stet):
 
-- The exact recipe hits the target Brix and the batch weight exactly. The recipe you get has its
-  fruit, sugar and batch to the nearest gram, and its water within 1.5 g.
+- Before rounding, the recipe hits the target Brix and the batch weight exactly. The recipe you get
+  has its fruit, sugar and batch to the nearest gram, and its water within 1.5 g. Its Brix isn't
+  promised to be near the target, and can be far off in a batch of a few grams, so read "Actual
+  Brix".
 - In whole grams, fruit plus sugar minus water equals the batch.
 - You get no recipe that has no fruit or too little, negative sugar, negative evaporation, an empty
   batch or a Brix above 100, either before or after rounding. Each has at least 1 g of fruit,
   whatever your minimum is, and none boils off more water than its fruit holds.
 - You get no recipe with more sugar to add than your limit, whether the batch is a number or `max`.
-- A batch given as a number is rejected only if it has one of those faults. The fault that's chosen
-  is the exact recipe's first, in the order in NOTES.md, or if that has none, the rounded recipe's
-  first. Too much sugar comes last, and only counts once it's rounded and if you gave a limit.
+- A batch given as a number is rejected only if it has one of those faults. The sugar limit goes by
+  the rounded sugar alone.
+- If it has several faults, you're told the first, in the order in NOTES.md. Faults before rounding
+  come first, then faults after rounding, and too much sugar comes last.
 
 The batches that work (src/batches.stet, src/sizing.stet and src/jars.stet):
 
 - Every whole-gram batch that a rejection's ending offers gets a recipe, and no other does.
 - `max` gives you a batch that works and no larger one does, counting in whole jars if you gave a
   jar. Its recipe is the one that its number would get.
-- "Limited by" goes by the reason that a batch one gram or one jar larger is given, which is always
-  too little fruit, negative evaporation or too much sugar.
-- `max` says that there's no largest batch just when there's none. Its only other rejection is for
-  when no batch that works is a whole number of jars.
+- "Limited by" names the reason that a batch one gram or one jar larger would be rejected for: too
+  little fruit, negative evaporation or too much sugar. If more than one applies, it names only the
+  first, so easing that limit may not get you more jam.
+- `max` is rejected only if there's no largest batch, or if no batch that works is a whole number of
+  jars. You're told which.
 - A batch that you give as a number gets the same recipe or rejection with or without a jar.
 - The full jars and what's over add up to the batch that's shown, and what's over is less than a
   jar.
@@ -119,13 +124,13 @@ What you type and see:
 - A recipe's actual Brix and fruit content are those of its rounded weights. The Brix is right to
   the nearest hundredth, and the fruit content is rounded down.
 - The figure for the fruit content is below your minimum just when there really is too little fruit.
-- A rejection for a fault names it and, unless that's having no fruit, quotes the figure that
-  shows it. If the fault is the rounded recipe's, it says so first, unless it's too much sugar. That
-  reason ends with your limit, in whole grams.
-- A negative weight is rounded away from zero to two places, so it stays negative.
+- A rejection names its fault, and quotes the figure that shows it. "No fruit" has no figure.
+- A rejection for too much sugar quotes the sugar needed and your limit, in whole grams. Any other
+  fault that only appears after rounding begins with "once rounded".
+- A negative weight in a rejection is rounded away from zero to two places, so it never shows as 0.
 
-No options can crash it, except by using up its memory or stack, or inside `Number.plus` or
-`Number.percent_of`.
+No options can crash it, except by using up its memory or stack, or by overflowing a count of decimal
+places while it adds two figures or takes a percentage.
 
 ## What's only tested
 
@@ -137,8 +142,7 @@ No options can crash it, except by using up its memory or stack, or inside `Numb
   target and your minimum.
 - That without `--sugar-limit`, every recipe and rejection is word for word what it was before.
 - That figures of 130,000 digits are answered in seconds.
-- That long figures don't use up the memory or the stack, or overflow the counts of decimal places
-  that those two functions add.
+- That long figures don't use up the memory or the stack, or overflow a count of decimal places.
 
 The tests compare all that the command prints with a plain model of the spec, on figures with up to
 three decimal places. That's done for both a given batch and `max`, with and without a jar and a
