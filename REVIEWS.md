@@ -35,3 +35,41 @@ first two use `--fruit 1000 --fruit-brix 9.5 --target-brix 65 --min-fruit 45`.
 3. **Nothing limits how far rounding moves the Brix.**
    `--fruit 2.5 --fruit-brix 9.5 --target-brix 65 --batch 3.5 --min-fruit 45` gets a recipe at 57.13
    Brix. The actual Brix is shown, as the spec asks, and this only matters for very small batches.
+
+## 2027-01-06, a second look
+
+No bug was found. The program hasn't changed since the review above, so this one looked elsewhere.
+
+### What was tried
+All of this was run on the built program.
+
+- About 30,000 runs on 3,000 targets, with 1 to 155 digits of fruit and up to 61 decimal places. Many
+  were beside a power of two or ten, or a hair from half a gram. Each target was tried with `max`,
+  and at and around both ends of its range, with the options shuffled and written both ways. All
+  that was printed matched a new model in exact fractions, which finds the range by bisection.
+- 108 targets with figures of 300 to 130,000 digits, random or in long runs of 0 and 9, checking
+  every digit of the answers. All matched, and the slowest run took 0.5 s.
+- Fruit at or above the target Brix, the two Brix figures swapped, targets of 0 and 100, and
+  percentages typed as fractions.
+- About 65 odd command lines: shortened options, `--sugar_limit`, `--no-jar`, `--jar=`, `none`,
+  `3 kg`, `MAX`, a line ending in a figure, an option where a value belongs, and `--help` before
+  and after each kind of mistake. No figure was silently ignored, and environment variables named
+  after options changed nothing.
+- A recipe and a rejection of 520 KB, sent to a pipe, a non-blocking pipe, a socket and a terminal
+  that weren't read for 40 s. All arrived whole. A recipe cut short by a file size limit exits with
+  101, and a rejection that can't be written still exits with 1. A 2 MB stack was enough for both.
+  100 runs appending to one file at once lost no line.
+
+### For the owner to decide
+Both follow the tickets and the notes, so they aren't bugs. The three points above still stand.
+
+4. **A batch with a fraction can be shown at a weight that `max` won't offer.** With
+   `--fruit 1000 --fruit-brix 9.5 --target-brix 65 --min-fruit 35 --jar 431`, `--batch 2585.7` gets
+   a recipe for 2586 g, which is 6 full jars. But `--batch max` plans 5 jars, and `--batch 2586` is
+   rejected for -0.10 g of evaporation. So typing back a recipe's own "Finished batch" can fail. It
+   happens at the lower end too: 146.2 gets a recipe for 146 g, and 146 is rejected. Is that wanted?
+5. **Kilograms, or a point between thousands, lead straight to point 3.**
+   `--fruit 1.500 --fruit-brix 9.5 --target-brix 65 --batch 2.500 --min-fruit 45` gets a recipe of
+   2 g of fruit and 1 g of sugar, at 39.67 Brix. The grams and the actual Brix are shown. But a
+   maker who meant kilograms, and reads it that way, would add 1 kg of sugar where 1.48 kg is
+   needed. Should a recipe that far from its target come with a warning, or be rejected?
