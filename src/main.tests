@@ -28,6 +28,38 @@ test "a recipe goes to standard output" with scenarios {
   })
 }
 
+const warning = "Warning            more than 1 Brix off target; are your weights in grams?\n"
+
+test "kilograms typed as grams still get a recipe, but with a warning" with scenarios {
+  lines = """
+    Fruit              2 g
+    Sugar to add       1 g
+    Water to boil off  0 g
+    Finished batch     3 g
+
+    Actual Brix        39.67 (target 65)
+    Fruit content      66.66 g per 100 g (minimum 45)
+
+    """
+  with_tool(() => {
+    expect run_jam("1.500 9.5 65 2.500 45") == CommandResult { stdout: lines + warning }
+  })
+}
+
+test "a recipe that's exactly 1 Brix off has no warning" with scenarios {
+  stdout = """
+    Fruit              10 g
+    Sugar to add       15 g
+    Water to boil off   0 g
+    Finished batch     25 g
+
+    Actual Brix        64.00 (target 65)
+    Fruit content      40.00 g per 100 g (minimum 35)
+
+    """
+  with_tool(() => { expect run_jam("10 10 65 25 35") == CommandResult { stdout } })
+}
+
 test "the jars are those of the batch that's shown, and change nothing else" with scenarios {
   (batch, jar, jars) = each(
     ("1500", "340", "4 of 340 g, and 140 g over"),
