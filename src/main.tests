@@ -479,7 +479,8 @@ fn typed(thousandths: Int) -> Text {
 
 fn hundredths(count: Int) -> Text { "{count / 100}.{(count % 100).zero_pad(2)}" }
 
-type Outcome = recipe(Text) | rejected(Text)
+// `last_line` is empty if there's no warning.
+type Outcome = recipe(lines: Text, last_line: Text) | rejected(Text)
 
 fn Outcome.blames(self, words: Str) -> Bool { self is :rejected(reason) and reason.contains(words) }
 
@@ -557,7 +558,8 @@ fn Sample.outcome(self, wanted: Int) -> Outcome {
   }
 
   brix_thousandths = (fruit * @fruit_brix + 100_000 * sugar) / batch
-  brix = hundredths((brix_thousandths + 5) / 10)
+  brix = (brix_thousandths + 5) / 10
+  last_line = if (10 * brix - @target_brix).abs() > 1000 { warning } else { "" }
   weights: List<Text> = ["{fruit}", "{sugar}", "{water}", "{batch}"]
   width = weights.map(weight => weight.size).max() else panic("there are four weights")
   lines = """
@@ -566,12 +568,13 @@ fn Sample.outcome(self, wanted: Int) -> Outcome {
     Water to boil off  {weights[2].pad_start(width)} g
     Finished batch     {weights[3].pad_start(width)} g
 
-    Actual Brix        {brix} (target {typed(@target_brix)})
+    Actual Brix        {hundredths(brix)} (target {typed(@target_brix)})
     Fruit content      {content} g per 100 g (minimum {typed(@min_fruit)})
 
     """
-  jar = @jar else return :recipe(lines)
-  :recipe("{lines}Jars               {batch / jar} of {jar} g, and {batch % jar} g over\n")
+  jar = @jar else return :recipe(lines, last_line)
+  jars_line = "Jars               {batch / jar} of {jar} g, and {batch % jar} g over\n"
+  :recipe(lines + jars_line, last_line)
 }
 
 // No sample's smallest or largest batch is as many grams as this.
@@ -613,7 +616,7 @@ fn Sample.rejected(self, reason: Str) -> CommandResult {
 
 fn Sample.expected(self) -> CommandResult {
   match @outcome(@batch) {
-    :recipe(stdout) => CommandResult { stdout }
+    :recipe(lines, last_line) => CommandResult { stdout: lines + last_line }
     :rejected(reason) => @rejected(reason)
   }
 }
@@ -623,10 +626,11 @@ fn Sample.expected_for_max(self) -> CommandResult {
   step = @jar else 1
   grams = largest / step * step
   if grams < smallest { return @rejected("no whole number of jars can be made") }
-  :recipe(lines) = @outcome(1000 * grams) else panic("there's a gap in the batches that work")
+  :recipe(lines, last_line) =
+    @outcome(1000 * grams) else panic("there's a gap in the batches that work")
   next = @outcome(1000 * (grams + step))
   limit = next.limit() else panic("the next batch up isn't rejected for being too large")
-  CommandResult { stdout: "{lines}Limited by         {limit}\n" }
+  CommandResult { stdout: "{lines}Limited by         {limit}\n{last_line}" }
 }
 
 fn Sample.compare_with_model(self) {
@@ -720,4 +724,21 @@ test "matches the model where the sugar is within a gram of its limit" with scen
   }
 
   with_tool(() => sample.compare_with_model())
+}
+
+test "matches the model where the Brix that's shown is about 1 from the target" with scenarios {
+  // These get 15 g of sugar, and from 63.994 to 64.005 Brix, which is shown as 63.99, 64 or 64.01.
+  sample = Sample {
+    fruit: 10_400,
+    fruit_brix: each(9985, 9990, 10_000, 10_010, 10_013),
+    target_brix: each(62_999, 63_000, 65_000, 65_001),
+    batch: 25_000,
+    min_fruit: 40_000,
+    jar: each(none, 5),
+  }
+
+  with_tool(() => {
+    expect sample.expected().stdout.contains("Sugar to add       15 g")
+    sample.compare_with_model()
+  })
 }

@@ -124,9 +124,15 @@ fn limit_line(limit: Limit?) -> Text {
   }
 }
 
+const warning = "\nWarning            more than 1 Brix off target; are your weights in grams?"
+
 // All that's printed for a recipe.
 pub fn answer_text(plan: Plan, request: Request, jar: Jar?) -> Text {
   proved require is_cookable(plan.recipe, request)
+
+  // The last line is the warning just when the Brix that's shown is more than 1 from the target.
+  spec miss = value(plan.recipe.brix(request)).minus(value(request.target_brix))
+  claim result.ends_with(warning) == not miss.is_near(0, halves: 2)
 
   // The claims on each part hold of what's printed, since it's those parts and nothing else.
   claim result
