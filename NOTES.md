@@ -21,7 +21,7 @@
 10. A rejection's ending is true: every whole-gram batch that it offers works, and no other does.
 11. The full jars and what's over add up to the batch that I'm shown.
 12. I'm never shown a recipe with more sugar to add than my limit.
-13. Without `--sugar-limit`, every recipe and every rejection is just as it was before that option.
+13. I'm warned just when the Brix that I'm shown is more than 1 from my target.
 
 ## Other rules
 - A target that works exactly, but fails once rounded, is rejected, and the reason says that

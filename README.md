@@ -33,6 +33,14 @@ refused, even with the same value. Each figure is a plain decimal, with as many 
 The fruit, sugar and batch are rounded to the nearest gram, with a half going up. The water is
 whatever makes them add up, so it can be up to 1.5 g from its exact figure.
 
+Rounding can move the Brix of a very small batch a long way. If "Actual Brix", as it's shown, is more
+than 1 above or below your target, the very last line is:
+
+    Warning            more than 1 Brix off target; are your weights in grams?
+
+It's still a recipe, with exit code 0, so `max` and a rejection can offer that batch. The warning
+won't catch every wrong unit: weights in ounces, or even kilograms, can come out near the target.
+
 `--jar` adds a line after the fruit content, with the full jars in the batch that's shown, and
 what's left. It never changes a batch that you give as a number.
 
@@ -85,8 +93,7 @@ The recipe (src/recipe.stet):
 
 - Before rounding, the recipe hits the target Brix and the batch weight exactly. The recipe you get
   has its fruit, sugar and batch to the nearest gram, and its water within 1.5 g. Its Brix isn't
-  promised to be near the target, and can be far off in a batch of a few grams, so read "Actual
-  Brix".
+  promised to be near the target, and can be far off in a batch of a few grams.
 - In whole grams, fruit plus sugar minus water equals the batch.
 - You get no recipe that has no fruit or too little, negative sugar, negative evaporation, an empty
   batch or a Brix above 100, either before or after rounding. Each has at least 1 g of fruit,
@@ -123,6 +130,7 @@ What you type and see:
 - Each of a recipe's four weights stands beside its own label, and they line up.
 - A recipe's actual Brix and fruit content are those of its rounded weights. The Brix is right to
   the nearest hundredth, and the fruit content is rounded down.
+- A recipe ends with the warning just when the Brix that's shown is more than 1 from your target.
 - The figure for the fruit content is below your minimum just when there really is too little fruit.
 - A rejection names its fault, and quotes the figure that shows it. "No fruit" has no figure.
 - A rejection for too much sugar quotes the sugar needed and your limit, in whole grams. Any other
@@ -140,7 +148,6 @@ places while it adds two figures or takes a percentage.
   option.
 - The rest of the words in a recipe or a rejection, and the figures that they repeat, such as your
   target and your minimum.
-- That without `--sugar-limit`, every recipe and rejection is word for word what it was before.
 - That figures of 130,000 digits are answered in seconds.
 - That long figures don't use up the memory or the stack, or overflow a count of decimal places.
 

@@ -197,7 +197,7 @@ test "fruit that rounds to 0 g is rejected, even with no minimum" with scenarios
 }
 
 test "half a gram of fruit rounds up, and is enough" with scenarios {
-  stdout = """
+  lines = """
     Fruit               1 g
     Sugar to add        9 g
     Water to boil off   0 g
@@ -208,7 +208,7 @@ test "half a gram of fruit rounds up, and is enough" with scenarios {
 
     """
   with_tool(() => {
-    expect run_jam("0.5 10 96 9.5 0") == CommandResult { stdout }
+    expect run_jam("0.5 10 96 9.5 0") == CommandResult { stdout: lines + warning }
   })
 }
 

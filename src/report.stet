@@ -72,6 +72,7 @@ fn recipe_text(jam: Recipe, request: Request) -> Text {
 
   claim result.contains("Actual Brix        {jam.brix(request)} ")
   claim result.contains("Fruit content      {fruit_content(jam, request)} g")
+  claim not result.ends_with("?")
 
   // The sugar never outweighs the batch, nor the water the fruit.
   proof sugar_fits_in_batch(jam, request)
@@ -126,6 +127,16 @@ fn limit_line(limit: Limit?) -> Text {
 
 const warning = "\nWarning            more than 1 Brix off target; are your weights in grams?"
 
+// This goes by the Brix as it's shown, so that the maker can check it against the target.
+fn warning_line(jam: Recipe, request: Request) -> Str {
+  proved require jam.batch.top() > 0
+  claim result.is_empty()
+    == value(jam.brix(request)).minus(value(request.target_brix)).is_near(0, halves: 2)
+
+  miss = jam.brix(request).minus(request.target_brix)
+  if miss.is_below(Number(-1)) or Number(1).is_below(miss) { warning } else { "" }
+}
+
 // All that's printed for a recipe.
 pub fn answer_text(plan: Plan, request: Request, jar: Jar?) -> Text {
   proved require is_cookable(plan.recipe, request)
@@ -136,9 +147,14 @@ pub fn answer_text(plan: Plan, request: Request, jar: Jar?) -> Text {
 
   // The claims on each part hold of what's printed, since it's those parts and nothing else.
   claim result
-    == recipe_text(plan.recipe, request) + jars_line(plan.recipe, jar) + limit_line(plan.limit)
+    == recipe_text(plan.recipe, request)
+      + jars_line(plan.recipe, jar)
+      + limit_line(plan.limit)
+      + warning_line(plan.recipe, request)
 
-  recipe_text(plan.recipe, request) + jars_line(plan.recipe, jar) + limit_line(plan.limit)
+  lines = recipe_text(plan.recipe, request) + jars_line(plan.recipe, jar) + limit_line(plan.limit)
+  prove not lines.ends_with("?")
+  lines + warning_line(plan.recipe, request)
 }
 
 fn fault_text(fault: Fault, jam: Recipe, request: Request) -> Text {
