@@ -277,6 +277,42 @@ test "max keeps within the sugar limit" with scenarios {
   })
 }
 
+test "max names both limits if two stop the next jar" with scenarios {
+  stdout = """
+    Fruit              1000 g
+    Sugar to add       1085 g
+    Water to boil off   269 g
+    Finished batch     1816 g
+
+    Actual Brix        64.98 (target 65)
+    Fruit content      55.06 g per 100 g (minimum 45)
+    Jars               4 of 454 g, and 0 g over
+    Limited by         the fruit minimum and the sugar limit
+
+    """
+  with_tool(() => {
+    expect run_jam("1000 9.5 65 max 45 454", "1106") == CommandResult { stdout }
+  })
+}
+
+test "max names all three limits if each stops the next jar" with scenarios {
+  stdout = """
+    Fruit              1000 g
+    Sugar to add       1381 g
+    Water to boil off   111 g
+    Finished batch     2270 g
+
+    Actual Brix        65.02 (target 65)
+    Fruit content      44.05 g per 100 g (minimum 40)
+    Jars               5 of 454 g, and 0 g over
+    Limited by         the fruit minimum, the water in the fruit and the sugar limit
+
+    """
+  with_tool(() => {
+    expect run_jam("1000 9.5 65 max 40 454", "1500") == CommandResult { stdout }
+  })
+}
+
 test "max is rejected if the sugar limit leaves no batch, or no whole jar" with scenarios {
   (sugar_limit, reason) = each(
     ("0", "there is no largest batch; no whole-gram batch would work"),
