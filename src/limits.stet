@@ -30,6 +30,17 @@ pub spec fn solids_limit(request: Request, sugar_limit: Fraction) -> Fraction {
   fruit_solids(request).plus(sugar_limit).plus(share(integer(50), 1))
 }
 
+pub spec fn has_enough_fruit(request: Request, grams: Int) -> Bool {
+  least_fruit = share(value(request.min_fruit), grams)
+  not value(request.fruit).is_below(least_fruit)
+    and not integer(rounded_fruit(request)).is_below(least_fruit)
+}
+
+// Rounding can't make a whole-gram batch's evaporation negative, as `rounded_faults` shows.
+pub spec fn has_enough_water(request: Request, grams: Int) -> Bool {
+  not value(request.fruit).minus(fruit_solids(request)).is_below(jam_water(request, grams))
+}
+
 pub spec fn is_within_sugar_limit(request: Request, grams: Int) -> Bool {
   if request.sugar_limit is some(limit) {
     share(value(request.target_brix), grams).is_below(solids_limit(request, value(limit)))
@@ -43,10 +54,8 @@ pub spec fn is_large_enough(request: Request, grams: Int) -> Bool {
 }
 
 pub spec fn is_small_enough(request: Request, grams: Int) -> Bool {
-  least_fruit = share(value(request.min_fruit), grams)
-  not value(request.fruit).is_below(least_fruit)
-    and not integer(rounded_fruit(request)).is_below(least_fruit)
-    and not value(request.fruit).minus(fruit_solids(request)).is_below(jam_water(request, grams))
+  has_enough_fruit(request, grams)
+    and has_enough_water(request, grams)
     and is_within_sugar_limit(request, grams)
 }
 

@@ -520,12 +520,8 @@ type Outcome = recipe(lines: Text, last_line: Text) | rejected(Text)
 
 fn Outcome.blames(self, words: Str) -> Bool { self is :rejected(reason) and reason.contains(words) }
 
-// What a batch that's too large is limited by.
-fn Outcome.limit(self) -> Str? {
-  if @blames("too little fruit") { return "the fruit minimum" }
-  if @blames("negative evaporation") { return "the water in the fruit" }
-  if @blames("g of sugar") { return "the sugar limit" }
-  none
+fn Outcome.is_too_large(self) -> Bool {
+  @blames("too little fruit") or @blames("negative evaporation") or @blames("g of sugar")
 }
 
 fn rejected_once_rounded(reason: Str) -> Outcome {
@@ -549,11 +545,31 @@ fn negative_evaporation(batch: Str, shortfall_hundredths: Int) -> Text {
     + "the fruit and sugar together weigh less than the {batch} g batch"
 }
 
+// The exact weights are in hundred-millionths of a gram, and the rounded ones in grams.
+data Weights { exact_sugar: Int, exact_water: Int, fruit: Int, sugar: Int, water: Int, batch: Int }
+
 // `wanted` is the batch, in thousandths of a gram.
-fn Sample.outcome(self, wanted: Int) -> Outcome {
-  // These two are in hundred-millionths of a gram.
+fn Sample.weights(self, wanted: Int) -> Weights {
   exact_sugar = @target_brix * wanted - @fruit_brix * @fruit
   exact_water = @fruit * (100_000 - @fruit_brix) - wanted * (100_000 - @target_brix)
+  fruit = (@fruit + 500) / 1000
+  sugar = (exact_sugar + 50_000_000) / 100_000_000
+  batch = (wanted + 500) / 1000
+  Weights { exact_sugar, exact_water, fruit, sugar, water: fruit + sugar - batch, batch }
+}
+
+fn Sample.limits_broken_by(self, grams: Int) -> Text {
+  Weights { exact_water, fruit, sugar, water, .. } = @weights(1000 * grams)
+  var names = List<Text>()
+  if 100 * min(@fruit, 1000 * fruit) < @min_fruit * grams { names.push("the fruit minimum") }
+  if exact_water < 0 or water < 0 { names.push("the water in the fruit") }
+  if @sugar_limit is some(limit) and sugar > limit { names.push("the sugar limit") }
+  last = names.pop() else panic("the batch breaks no limit")
+  if names.is_empty() { last } else { "{names.join(", ")} and {last}" }
+}
+
+fn Sample.outcome(self, wanted: Int) -> Outcome {
+  Weights { exact_sugar, exact_water, fruit, sugar, water, batch } = @weights(wanted)
   if 100_000 * @fruit < @min_fruit * wanted {
     return :rejected(@too_little_fruit(typed(@fruit), typed(wanted), @content(@fruit, wanted)))
   }
@@ -569,10 +585,6 @@ fn Sample.outcome(self, wanted: Int) -> Outcome {
     return :rejected(negative_evaporation(typed(wanted), exact_water.abs().ceil_div(1_000_000)))
   }
 
-  fruit = (@fruit + 500) / 1000
-  sugar = (exact_sugar + 50_000_000) / 100_000_000
-  batch = (wanted + 500) / 1000
-  water = fruit + sugar - batch
   if batch == 0 { return rejected_once_rounded("the batch would weigh 0 g") }
   content = @content(fruit, batch)
   if 100_000 * fruit < @min_fruit * batch {
@@ -635,7 +647,7 @@ fn Sample.working(self) -> (Int, Int?)? {
       and not outcome.blames("more than the fruit holds")
   )
   if @outcome(1000 * smallest) is :rejected(_) { return none }
-  too_large = @first_batch(outcome => outcome.limit() is not none)
+  too_large = @first_batch(outcome => outcome.is_too_large())
   (smallest, if too_large == endless { none } else { too_large - 1 })
 }
 
@@ -664,9 +676,8 @@ fn Sample.expected_for_max(self) -> CommandResult {
   if grams < smallest { return @rejected("no whole number of jars can be made") }
   :recipe(lines, last_line) =
     @outcome(1000 * grams) else panic("there's a gap in the batches that work")
-  next = @outcome(1000 * (grams + step))
-  limit = next.limit() else panic("the next batch up isn't rejected for being too large")
-  CommandResult { stdout: "{lines}Limited by         {limit}\n{last_line}" }
+  limits = @limits_broken_by(grams + step)
+  CommandResult { stdout: "{lines}Limited by         {limits}\n{last_line}" }
 }
 
 fn Sample.compare_with_model(self) {
@@ -777,4 +788,20 @@ test "matches the model where the Brix that's shown is about 1 from the target" 
     expect sample.expected().stdout.contains("Sugar to add       15 g")
     sample.compare_with_model()
   })
+}
+
+test "matches the model where any of the three limits may stop the same gram or jar"
+    with scenarios {
+  // Each limit is reached within a gram or two of 2222 g.
+  sample = Sample {
+    fruit: each(999_900, 1_000_400),
+    fruit_brix: 10_000,
+    target_brix: each(59_490, 59_500, 59_530),
+    batch: 2_223_000,
+    min_fruit: each(45_000, 44_980),
+    jar: each(none, 2),
+    sugar_limit: each(1222, 1223),
+  }
+
+  with_tool(() => sample.compare_with_model())
 }

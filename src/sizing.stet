@@ -56,6 +56,14 @@ pub spec fn is_candidate(request: Request, jar: Jar?, grams: Int) -> Bool {
   works(request, grams) and grams % step(jar) == 0
 }
 
+pub spec fn stops(limit: Limit, request: Request, grams: Int) -> Bool {
+  match limit {
+    :fruit_minimum => not limits.has_enough_fruit(request, grams)
+    :water_in_fruit => not limits.has_enough_water(request, grams)
+    :sugar_limit => not limits.is_within_sugar_limit(request, grams)
+  }
+}
+
 pub spec fn has_largest(request: Request) -> Bool {
   any largest: Whole {
     works(request, largest.grams) and every other: Whole {
@@ -97,6 +105,13 @@ fn plan_largest(request: Request, jar: Jar?) -> Plan fails Refusal {
         and weight.places == 0
         and weight.top() == jam.batch.top()
         and jam == result.recipe
+    }
+  }
+
+  // It names every limit that stops the next batch up, and no other.
+  claim if succeeds {
+    every limit: Limit {
+      (result.limit == limit) == stops(limit, request, result.recipe.batch.top() + step(jar))
     }
   }
 
