@@ -1,9 +1,7 @@
 # Notes
 
 ## Open questions
-- The ticket for `--sugar-limit` doesn't mention `--batch max` or a rejection's ending. Rules 9 and
-  10 go by the batches that get a recipe, so both keep within the limit. When the limit is what stops
-  `max`, the line reads "Limited by         the sugar limit". Are those the words that you want?
+None.
 
 ## Rules that must always hold
 1. The fruit plus the sugar minus the water that I'm shown is the batch weight that I'm shown.
@@ -22,6 +20,7 @@
 11. The full jars and what's over add up to the batch that I'm shown.
 12. I'm never shown a recipe with more sugar to add than my limit.
 13. I'm warned just when the Brix that I'm shown is more than 1 from my target.
+14. "Limited by" names every limit that stops the next gram or jar, and no other.
 
 ## Other rules
 - A target that works exactly, but fails once rounded, is rejected, and the reason says that
@@ -38,8 +37,8 @@
   largest, from the smallest with no upper end, or none. That never depends on `--batch` or `--jar`.
 - `--batch max` is rejected if there's no largest batch, even with a jar. Otherwise it's rejected if
   no batch that works is a whole number of jars, at least one.
-- "Limited by" goes by the one reason that a batch one gram larger would be given, or one jar larger
-  if there's a jar.
+- `max` and a rejection's ending both keep within the sugar limit, which "Limited by" calls "the
+  sugar limit".
 - A jar is a whole number of grams, 1 or more, and is shown with no decimal places. It never changes
   a batch that's given as a number.
 - `--help` prints the help and plans nothing, whatever follows it. An option that has already been

@@ -74,11 +74,15 @@ whole number of jars:
     Jars               15 of 340 g, and 0 g over
     Limited by         the fruit minimum
 
-It's limited by "the fruit minimum" if one gram more, or one jar more, would be rejected for too
-little fruit, by "the water in the fruit" if for negative evaporation, and by "the sugar limit" if
-for too much sugar. It's rejected with "there is no largest batch" if no batch works or there's no
-upper end, and otherwise with "no whole number of jars can be made" if none that works fills whole
-jars.
+"Limited by" names every limit that a batch one gram larger, or one jar larger, would break. Two are
+written as "A and B", and three as "A, B and C", in this order:
+
+- "the fruit minimum", if it has too little fruit, exact or rounded
+- "the water in the fruit", if it needs negative evaporation, exact or rounded
+- "the sugar limit", if its sugar, in whole grams, is over the limit
+
+`max` is rejected with "there is no largest batch" if no batch works or there's no upper end, and
+otherwise with "no whole number of jars can be made" if none that works fills whole jars.
 
 The exit code is 0 for a recipe, 1 for a rejected target and 2 for a bad, repeated or missing option.
 A rejection goes to standard error. If the recipe can't be written, as on a full disk, the exit code
@@ -109,9 +113,8 @@ The batches that work (src/batches.stet, src/sizing.stet and src/jars.stet):
 - Every whole-gram batch that a rejection's ending offers gets a recipe, and no other does.
 - `max` gives you a batch that works and no larger one does, counting in whole jars if you gave a
   jar. Its recipe is the one that its number would get.
-- "Limited by" names the reason that a batch one gram or one jar larger would be rejected for: too
-  little fruit, negative evaporation or too much sugar. If more than one applies, it names only the
-  first, so easing that limit may not get you more jam.
+- "Limited by" names every limit that a batch one gram or one jar larger would break, and no other.
+  There's always at least one.
 - `max` is rejected only if there's no largest batch, or if no batch that works is a whole number of
   jars. You're told which.
 - A batch that you give as a number gets the same recipe or rejection with or without a jar.

@@ -110,10 +110,9 @@ pub proof fn rounded_faults(rounded: Recipe, request: Request, grams: Int) {
   require exact_sugar(request, grams).rounds_to(rounded.sugar.top())
   require rounded.fruit.top() + rounded.sugar.top() - rounded.water.top() == grams
   require not share(value(request.target_brix), grams).is_below(fruit_solids(request))
-  require not value(request.fruit).minus(fruit_solids(request)).is_below(jam_water(request, grams))
   claim not has_fault(rounded, request, :empty_batch)
   claim not has_fault(rounded, request, :negative_sugar)
-  claim not has_fault(rounded, request, :negative_water)
+  claim if has_enough_water(request, grams) { not has_fault(rounded, request, :negative_water) }
   claim has_fault(rounded, request, :no_fruit) == (rounded_fruit(request) < 1)
   claim has_fault(rounded, request, :too_little_fruit)
     == integer(rounded_fruit(request)).is_below(share(value(request.min_fruit), grams))
@@ -126,13 +125,16 @@ pub proof fn rounded_faults(rounded: Recipe, request: Request, grams: Int) {
   wanted = share(value(request.target_brix), grams)
   prove fruit == rounded_fruit(request)
   water_balance(value(request.fruit), wanted, fruit_solids(request), grams)
-  rounding_loses_under_a_gram(
-    value(request.fruit),
-    fruit,
-    exact_sugar(request, grams),
-    sugar,
-    grams,
-  )
+  if has_enough_water(request, grams) {
+    rounding_loses_under_a_gram(
+      value(request.fruit),
+      fruit,
+      exact_sugar(request, grams),
+      sugar,
+      grams,
+    )
+  }
+
   solids = share(value(request.fruit_brix), fruit)
   prove solids_in(rounded, request) == solids.plus(integer(sugar))
   whole_grams_hold(solids, sugar, grams)

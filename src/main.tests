@@ -111,17 +111,16 @@ test "with a jar, max plans the most whole jars" with scenarios {
   })
 }
 
-test "max prints what its number would, and the limit goes by the next batch's reason"
-    with scenarios {
+test "max prints what its number would, and the limits that the next batch breaks" with scenarios {
   (start, largest, rest, limit) = each(
     ("1000 9.5 65", 2585, "35", "the water in the fruit"),
     ("1000 9.5 65", 2500, "35 250", "the water in the fruit"),
-    // A jar more would pass the minimum too, and that reason comes first.
-    ("1000 9.5 65", 2500, "35 500", "the fruit minimum"),
+    // A jar more would pass the minimum too.
+    ("1000 9.5 65", 2500, "35 500", "the fruit minimum and the water in the fruit"),
     // A gram more only has too little fruit once it's rounded.
     ("1000.4 9.5 65", 2222, "45", "the fruit minimum"),
-    // So does this, but the exact recipe's negative evaporation is found before that.
-    ("1000.4 10 59.49", 2222, "45", "the water in the fruit"),
+    // So does this, which only needs negative evaporation before it's rounded.
+    ("1000.4 10 59.49", 2222, "45", "the fruit minimum and the water in the fruit"),
     ("100 50 50", 100, "0 100", "the water in the fruit"),
   )
   with_tool(() => {
@@ -231,7 +230,7 @@ test "a recipe within the sugar limit is printed as usual" with scenarios {
     // The exact sugar is 880.26 g.
     ("1000 9.5 65 1500.4 45 340", "880.0", " 880"),
     ("1000 13 65 200 45", "0", "   0"),
-    // A gram more has too little fruit as well, and that reason comes first.
+    // A gram more needs 3195.2 g, which is within the limit once it's rounded.
     ("2350 8.5 65 max 45", "3195", "3195"),
   )
   with_tool(() => {
@@ -265,8 +264,8 @@ test "max keeps within the sugar limit" with scenarios {
   (start, largest, rest, sugar_limit, limit) = each(
     ("2350 8.5 65", 4923, "45", "3000", "the sugar limit"),
     ("2350 8.5 65", 4760, "45 340", "3000", "the sugar limit"),
-    // A jar more would have too little fruit as well, and that reason comes first.
-    ("2350 8.5 65", 4500, "45 900", "3000", "the fruit minimum"),
+    // A jar more would have too little fruit as well.
+    ("2350 8.5 65", 4500, "45 900", "3000", "the fruit minimum and the sugar limit"),
     // With no limit, this has no largest batch.
     ("1000 9.5 100", 595, "0", "500", "the sugar limit"),
   )

@@ -37,6 +37,7 @@ pub data Request {
 // `sugar` is added, and `water` is boiled off.
 pub data Recipe { fruit: Number, sugar: Number, water: Number, batch: Number }
 
+// A recipe is rejected for the first of these that it has.
 pub type Fault =
   | empty_batch
   | too_little_fruit
@@ -135,7 +136,7 @@ fn boil_down(fruit: Number, sugar: Number, batch: Number) -> Recipe {
 }
 
 // The one recipe that hits the target exactly. Its sugar and water may be negative.
-fn exact_recipe(request: Request, batch: Weight) -> Recipe {
+pub fn exact_recipe(request: Request, batch: Weight) -> Recipe {
   claim result.fruit == request.fruit and result.batch == batch
   claim solids_in(result, request).equals(value(request.target_brix).percent_of(value(batch)))
   claim adds_up(result)
@@ -155,7 +156,7 @@ pub fn nearest_gram(weight: Number) -> Number {
 }
 
 // The water isn't rounded by itself. It's worked out from the others, so that the four add up.
-fn Recipe.rounded(self) -> Recipe {
+pub fn Recipe.rounded(self) -> Recipe {
   claim is_in_whole_grams(result)
   claim value(@fruit).rounds_to(result.fruit.top())
   claim value(@sugar).rounds_to(result.sugar.top())
@@ -186,6 +187,20 @@ pub fn Recipe.brix(self, request: Request) -> Number {
   @solids(request).as_percentage(@batch, 2, :half_up)
 }
 
+pub fn Recipe.has(self, fault: Fault, request: Request) -> Bool {
+  claim result == has_fault(self, request, fault)
+
+  match fault {
+    :empty_batch => not @batch.is_positive()
+    :too_little_fruit => @fruit.is_below(request.min_fruit.percent_of(@batch))
+    :negative_sugar => @sugar.is_negative()
+    :negative_water => @water.is_negative()
+    :boiled_dry => @batch.is_below(@solids(request))
+    :no_fruit => not @fruit.is_positive()
+    :too_much_sugar => request.sugar_limit is some(limit) and limit.is_below(@sugar)
+  }
+}
+
 fn Recipe.fault(self, request: Request) -> Fault? {
   claim if result is some(fault) {
     is_first_fault(self, request, fault)
@@ -193,14 +208,7 @@ fn Recipe.fault(self, request: Request) -> Fault? {
     is_faultless(self, request)
   }
 
-  if not @batch.is_positive() { return :empty_batch }
-  if @fruit.is_below(request.min_fruit.percent_of(@batch)) { return :too_little_fruit }
-  if @sugar.is_negative() { return :negative_sugar }
-  if @water.is_negative() { return :negative_water }
-  if @batch.is_below(@solids(request)) { return :boiled_dry }
-  if not @fruit.is_positive() { return :no_fruit }
-  if request.sugar_limit is some(limit) and limit.is_below(@sugar) { return :too_much_sugar }
-  none
+  Fault.all.first_where(fault => @has(fault, request))
 }
 
 // Returns the recipe in whole grams.

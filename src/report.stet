@@ -111,18 +111,32 @@ fn jars_line(jam: Recipe, jar: Jar?) -> Text {
   "\nJars               {filling.count} of {filling.size} g, and {filling.over} g over"
 }
 
-fn limit_line(limit: Limit?) -> Text {
-  claim result.is_empty() == (limit is none)
-  claim result.ends_with("the fruit minimum") == (limit is some(:fruit_minimum))
-  claim result.ends_with("the water in the fruit") == (limit is some(:water_in_fruit))
-  claim result.ends_with("the sugar limit") == (limit is some(:sugar_limit))
+fn limit_name(limit: Limit) -> Str {
+  claim (result == "the fruit minimum") == (limit is :fruit_minimum)
+  claim (result == "the water in the fruit") == (limit is :water_in_fruit)
+  claim (result == "the sugar limit") == (limit is :sugar_limit)
 
   match limit {
-    none => ""
-    some(:fruit_minimum) => "\nLimited by         the fruit minimum"
-    some(:water_in_fruit) => "\nLimited by         the water in the fruit"
-    some(:sugar_limit) => "\nLimited by         the sugar limit"
+    :fruit_minimum => "the fruit minimum"
+    :water_in_fruit => "the water in the fruit"
+    :sugar_limit => "the sugar limit"
   }
+}
+
+fn limit_line(limits: [Limit]) -> Text {
+  proved require limits.size <= 3
+  claim result.is_empty() == limits.is_empty()
+  claim every limit: Limit { result.contains(limit_name(limit)) == limits.has(limit) }
+
+  names: Text = match limits {
+    [] => return ""
+    [a] => limit_name(a)
+    [a, b] => "{limit_name(a)} and {limit_name(b)}"
+    [a, b, c] => "{limit_name(a)}, {limit_name(b)} and {limit_name(c)}"
+    else => panic("there are only three limits")
+  }
+
+  "\nLimited by         {names}"
 }
 
 const warning = "\nWarning            more than 1 Brix off target; are your weights in grams?"
@@ -139,7 +153,7 @@ fn warning_line(jam: Recipe, request: Request) -> Str {
 
 // All that's printed for a recipe.
 pub fn answer_text(plan: Plan, request: Request, jar: Jar?) -> Text {
-  proved require is_cookable(plan.recipe, request)
+  proved require is_cookable(plan.recipe, request), plan.limited_by.size <= 3
 
   // The last line is the warning just when the Brix that's shown is more than 1 from the target.
   spec miss = value(plan.recipe.brix(request)).minus(value(request.target_brix))
@@ -149,10 +163,11 @@ pub fn answer_text(plan: Plan, request: Request, jar: Jar?) -> Text {
   claim result
     == recipe_text(plan.recipe, request)
       + jars_line(plan.recipe, jar)
-      + limit_line(plan.limit)
+      + limit_line(plan.limited_by)
       + warning_line(plan.recipe, request)
 
-  lines = recipe_text(plan.recipe, request) + jars_line(plan.recipe, jar) + limit_line(plan.limit)
+  lines =
+    recipe_text(plan.recipe, request) + jars_line(plan.recipe, jar) + limit_line(plan.limited_by)
   prove not lines.ends_with("?")
   lines + warning_line(plan.recipe, request)
 }

@@ -37,11 +37,11 @@ pub proof fn range_is_as_stated(figure: Number) {
   claim (Batch.of(Amount.grams(figure)) is not none) == (figure.top() > 0)
 }
 
-// What stops the largest batch from being any larger.
+// What stops the largest batch from being any larger, in the order that they're named.
 pub type Limit = fruit_minimum | water_in_fruit | sugar_limit
 
-// Only the largest batch has a `limit`.
-pub data Plan { recipe: Recipe, limit: Limit? }
+// Only the largest batch is limited by anything.
+pub data Plan { recipe: Recipe, limited_by: List<Limit> }
 
 pub type Refusal = faulty(Rejection) | no_largest_batch | no_whole_jars
 
@@ -72,21 +72,20 @@ pub spec fn has_largest(request: Request) -> Bool {
   }
 }
 
-fn limit_on(request: Request, too_large: big.Integer) -> Limit {
-  proved require limits.rounded_fruit(request) >= 1
-  proved require limits.is_large_enough(request, too_large.value())
-  proved require not works(request, too_large.value())
+fn limits_broken_by(request: Request, grams: big.Integer) -> List<Limit> {
+  proved require limits.is_large_enough(request, grams.value())
+  claim result == Limit.all.filter(limit => stops(limit, request, grams.value()))
 
-  _ = recipe.plan(request, Number.whole(too_large)) catch rejection {
-    return match rejection.fault {
-      :too_little_fruit => :fruit_minimum
-      :negative_water => :water_in_fruit
-      :too_much_sugar => :sugar_limit
-      else => panic("only those three faults come from being too large")
-    }
-  }
-
-  panic("a batch above the range doesn't work")
+  exact = recipe.exact_recipe(request, Number.whole(grams))
+  rounded = exact.rounded()
+  proof limits.exact_faults(exact, request, grams.value())
+  proof limits.rounded_faults(rounded, request, grams.value())
+  Limit.all.filter(limit => match limit {
+    :fruit_minimum =>
+      exact.has(:too_little_fruit, request) or rounded.has(:too_little_fruit, request)
+    :water_in_fruit => exact.has(:negative_water, request) or rounded.has(:negative_water, request)
+    :sugar_limit => rounded.has(:too_much_sugar, request)
+  })
 }
 
 fn plan_largest(request: Request, jar: Jar?) -> Plan fails Refusal {
@@ -111,24 +110,11 @@ fn plan_largest(request: Request, jar: Jar?) -> Plan fails Refusal {
   // It names every limit that stops the next batch up, and no other.
   claim if succeeds {
     every limit: Limit {
-      (result.limit == limit) == stops(limit, request, result.recipe.batch.top() + step(jar))
+      result.limited_by.has(limit) == stops(limit, request, result.recipe.batch.top() + step(jar))
     }
   }
 
-  // The limit goes by the reason that the next batch up is given.
-  claim if succeeds {
-    any recipe.plan(asked, weight) failed rejection {
-      asked == request
-        and weight.places == 0
-        and weight.top() == result.recipe.batch.top() + step(jar)
-        and match result.limit {
-          some(:fruit_minimum) => rejection.fault is :too_little_fruit
-          some(:water_in_fruit) => rejection.fault is :negative_water
-          some(:sugar_limit) => rejection.fault is :too_much_sugar
-          none => false
-        }
-    }
-  }
+  claim if succeeds { 1 <= result.limited_by.size <= 3 }
 
   // It's only refused for a reason that's true.
   claim never fails :faulty(_)
@@ -149,13 +135,15 @@ fn plan_largest(request: Request, jar: Jar?) -> Plan fails Refusal {
 
   jam = recipe.plan(request, Number.whole(grams)) catch _ { panic("a batch in the range works") }
   proof limits.larger_is_large_enough(request, grams.value(), grams.value() + step(jar))
-  Plan { recipe: jam, limit: limit_on(request, grams.add(filling.size)) }
+  Plan { recipe: jam, limited_by: limits_broken_by(request, grams.add(filling.size)) }
 }
 
 pub fn plan(request: Request, batch: Batch, jar: Jar?) -> Plan fails Refusal {
+  claim if succeeds { recipe.is_cookable(result.recipe, request) }
+
   // A batch that's given as a number is planned as it is, whatever the jar.
   claim if batch is :grams(weight) and recipe.plan(request, weight) returns jam {
-    succeeds and result.recipe == jam and result.limit is none
+    succeeds and result.recipe == jam and result.limited_by.is_empty()
   }
 
   claim if batch is :grams(weight) and recipe.plan(request, weight) fails rejection {
@@ -172,7 +160,7 @@ pub fn plan(request: Request, batch: Batch, jar: Jar?) -> Plan fails Refusal {
 
   :grams(weight) = batch else return plan_largest(request, jar)
   jam = recipe.plan(request, weight) catch rejection { fail Refusal.faulty(rejection) }
-  Plan { recipe: jam, limit: none }
+  Plan { recipe: jam, limited_by: [] }
 }
 
 proof fn top_of_range_is_largest(request: Request, range: Range) {
