@@ -326,6 +326,43 @@ test "max is rejected if the sugar limit leaves no batch, or no whole jar" with 
   })
 }
 
+test "a rejected max says why, at the smallest batch without negative sugar" with scenarios {
+  (figures, sugar_limit, reason, ending) = each(
+    (
+      "1000 9.5 65 max 45 340",
+      "100",
+      "no whole number of jars can be made; at 340 g, it would need 126 g of sugar",
+      "whole-gram batches from 147 g to 300 g would work",
+    ),
+    (
+      "1000 9.5 65 max 45 100",
+      "10",
+      "no whole number of jars can be made; at 200 g, it would need 35 g of sugar",
+      "whole-gram batches from 147 g to 162 g would work",
+    ),
+    (
+      "1000 9.5 65 max 45",
+      "0",
+      "there is no largest batch; at 147 g, it would need 1 g of sugar",
+      "no whole-gram batch would work",
+    ),
+  )
+  stderr = "jam: rejected: {reason}, and the limit is {sugar_limit} g; {ending}\n"
+  with_tool(() => {
+    expect run_jam(figures, sugar_limit) == CommandResult { exit_code: 1, stderr }
+  })
+}
+
+test "if every batch needs negative sugar, max says so of one gram or one jar" with scenarios {
+  (jar, grams) = each(("", 1), ("340.0", 340))
+  stderr = "jam: rejected: there is no largest batch; at {grams} g, it would need negative sugar "
+    + "(-95.00 g): the fruit alone has more solids than a {grams} g batch at 0 Brix; "
+    + "no whole-gram batch would work\n"
+  with_tool(() => {
+    expect run_jam("1000 9.5 0 max 45 {jar}") == CommandResult { exit_code: 1, stderr }
+  })
+}
+
 test "a bad sugar limit is named, and exits with 2" with scenarios {
   (sugar_limit, message) = each(
     ("880.5", ": has to be a whole number, 0 or more"),
