@@ -705,23 +705,41 @@ fn Sample.expected(self) -> CommandResult {
   }
 }
 
+// The batch that a rejected `max` gives its reason for.
+fn Sample.trial_batch(self) -> Int {
+  step = @jar else 1
+  if @target_brix == 0 { return step }
+  max((@fruit_brix * @fruit).ceil_div(1000 * @target_brix * step), 1) * step
+}
+
+fn Sample.max_rejected(self, verdict: Str) -> CommandResult {
+  grams = @trial_batch()
+  :rejected(reason) = @outcome(1000 * grams) else panic("max is rejected, but a batch works")
+  @rejected("{verdict}; at {grams} g, {reason}")
+}
+
 fn Sample.expected_for_max(self) -> CommandResult {
-  some((smallest, some(largest))) = @working() else return @rejected("there is no largest batch")
+  (smallest, upper_end) = @working() else return @max_rejected("there is no largest batch")
+  largest = upper_end else return @rejected("there is no largest batch")
   step = @jar else 1
   grams = largest / step * step
-  if grams < smallest { return @rejected("no whole number of jars can be made") }
+  if grams < smallest { return @max_rejected("no whole number of jars can be made") }
   :recipe(lines, last_line) =
     @outcome(1000 * grams) else panic("there's a gap in the batches that work")
   limits = @limits_broken_by(grams + step)
   CommandResult { stdout: "{lines}Limited by         {limits}\n{last_line}" }
 }
 
-fn Sample.compare_with_model(self) {
+fn Sample.run(self, batch: Str) -> CommandResult {
   start = "{typed(@fruit)} {typed(@fruit_brix)} {typed(@target_brix)}"
   jar = @jar.map(grams => typed(1000 * grams)) else ""
   sugar_limit = @sugar_limit.map(grams => typed(1000 * grams))
-  expect run_jam("{start} {typed(@batch)} {typed(@min_fruit)} {jar}", sugar_limit) == @expected()
-  expect run_jam("{start} max {typed(@min_fruit)} {jar}", sugar_limit) == @expected_for_max()
+  run_jam("{start} {batch} {typed(@min_fruit)} {jar}", sugar_limit)
+}
+
+fn Sample.compare_with_model(self) {
+  expect @run(typed(@batch)) == @expected()
+  expect @run("max") == @expected_for_max()
 }
 
 // Ties and limits are met far more often by figures with one decimal place.
@@ -744,6 +762,17 @@ test "matches the model" (sample: Sample) with scenarios {
       limited.compare_with_model()
       limited.in_tenths().compare_with_model()
     }
+  })
+}
+
+test "a rejected max gives the reason that typing its weight gets" (sample: Sample) with scenarios {
+  with_tool(() => {
+    answer = sample.run("max")
+    if answer.exit_code == 0 or answer.stderr.ends_with("or more would work\n") { return }
+    (_, some(rest)) = answer.stderr.cut_text("; at ") else panic("max gives no weight")
+    (grams, some(reason_and_ending)) = rest.cut_text(" g, ") else panic("max gives no reason")
+    expect sample.run(grams)
+      == CommandResult { exit_code: 1, stderr: "jam: rejected: {reason_and_ending}" }
   })
 }
 
