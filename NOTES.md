@@ -21,6 +21,7 @@ None.
 12. I'm never shown a recipe with more sugar to add than my limit.
 13. I'm warned just when the Brix that I'm shown is more than 1 from my target.
 14. "Limited by" names every limit that stops the next gram or jar, and no other.
+15. The reason that a rejected `max` gives for a weight is the one that I'd get by typing that weight.
 
 ## Other rules
 - A target that works exactly, but fails once rounded, is rejected, and the reason says that

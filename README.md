@@ -84,6 +84,13 @@ written as "A and B", and three as "A, B and C", in this order:
 `max` is rejected with "there is no largest batch" if no batch works or there's no upper end, and
 otherwise with "no whole number of jars can be made" if none that works fills whole jars.
 
+Unless there's no upper end, it then says why, with the reason that `--batch` would get for one
+weight. That's the smallest batch whose exact sugar isn't negative, in whole grams or whole jars, and
+at least one. If every batch needs negative sugar, it's one gram or one jar.
+
+    $ out/jam --fruit 1000 --fruit-brix 9.5 --target-brix 65 --batch max --min-fruit 45 --jar 340 --sugar-limit 100
+    jam: rejected: no whole number of jars can be made; at 340 g, it would need 126 g of sugar, and the limit is 100 g; whole-gram batches from 147 g to 300 g would work
+
 The exit code is 0 for a recipe, 1 for a rejected target and 2 for a bad, repeated or missing option.
 A rejection goes to standard error. If the recipe can't be written, as on a full disk, the exit code
 is 101.

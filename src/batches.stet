@@ -95,6 +95,13 @@ fn Range.passing(take self, check: Check) -> Range? {
   range
 }
 
+// The smallest whole-gram batch whose exact sugar isn't negative, if there is one.
+pub fn smallest_to_hold_solids(request: Request) -> big.Integer? {
+  solids = request.fruit_brix.percent_of(request.fruit)
+  every_batch = Range { smallest: big.Integer.from_int(1), largest: none }
+  every_batch.passing(at_least(request.target_brix, solids))?.smallest
+}
+
 // Returns none if no whole-gram batch works.
 pub fn working(request: Request) -> Range? {
   claim every batch: Whole { offers(result, batch.grams) == works(request, batch.grams) }

@@ -131,24 +131,43 @@ test "max prints what its number would, and the limits that the next batch break
 }
 
 test "max is rejected if there's no largest batch, with or without a jar" with scenarios {
-  (figures, ending) = each(
+  (figures, rest) = each(
     ("1000 9.5 100 max 0", "whole-gram batches of 95 g or more would work"),
-    ("1000 70 65 max 0", "no whole-gram batch would work"),
+    ("1000 9.5 100 max 0 340", "whole-gram batches of 95 g or more would work"),
+    (
+      "1000 70 65 max 0",
+      "at 1077 g, it would need negative evaporation (-76.95 g): the fruit and sugar together "
+        + "weigh less than the 1077 g batch; no whole-gram batch would work",
+    ),
+    (
+      "1000 70 65 max 0 340",
+      "at 1360 g, it would need negative evaporation (-176.00 g): the fruit and sugar together "
+        + "weigh less than the 1360 g batch; no whole-gram batch would work",
+    ),
   )
-  jar = each("", "340")
-  stderr = "jam: rejected: there is no largest batch; {ending}\n"
+  stderr = "jam: rejected: there is no largest batch; {rest}\n"
   with_tool(() => {
-    expect run_jam("{figures} {jar}") == CommandResult { exit_code: 1, stderr }
+    expect run_jam(figures) == CommandResult { exit_code: 1, stderr }
   })
 }
 
 test "max is rejected if no batch that works is a whole number of jars" with scenarios {
-  (figures, range) = each(
-    ("150 10 65 max 45 340", "24 g to 333 g"),
+  (figures, reason, range) = each(
+    (
+      "150 10 65 max 45 340",
+      "at 340 g, there would be too little fruit: "
+        + "150 g in a 340 g batch is 44.11 g per 100 g, and the minimum is 45",
+      "24 g to 333 g",
+    ),
     // One jar is too small a batch, and two are too large.
-    ("1000 60 65 max 45 900", "924 g to 1142 g"),
+    (
+      "1000 60 65 max 45 900",
+      "at 1800 g, it would need negative evaporation (-230.00 g): "
+        + "the fruit and sugar together weigh less than the 1800 g batch",
+      "924 g to 1142 g",
+    ),
   )
-  stderr = "jam: rejected: no whole number of jars can be made; "
+  stderr = "jam: rejected: no whole number of jars can be made; {reason}; "
     + "whole-gram batches from {range} would work\n"
   with_tool(() => {
     expect run_jam(figures) == CommandResult { exit_code: 1, stderr }
@@ -313,16 +332,14 @@ test "max names all three limits if each stops the next jar" with scenarios {
 }
 
 test "max is rejected if the sugar limit leaves no batch, or no whole jar" with scenarios {
-  (sugar_limit, reason) = each(
-    ("0", "there is no largest batch; no whole-gram batch would work"),
-    (
-      "100",
-      "no whole number of jars can be made; whole-gram batches from 147 g to 300 g would work",
-    ),
+  (sugar_limit, verdict, ending) = each(
+    ("0", "there is no largest batch", "no whole-gram batch"),
+    ("100", "no whole number of jars can be made", "whole-gram batches from 147 g to 300 g"),
   )
+  stderr = "jam: rejected: {verdict}; at 340 g, it would need 126 g of sugar, "
+    + "and the limit is {sugar_limit} g; {ending} would work\n"
   with_tool(() => {
-    expect run_jam("1000 9.5 65 max 45 340", sugar_limit)
-      == CommandResult { exit_code: 1, stderr: "jam: rejected: {reason}\n" }
+    expect run_jam("1000 9.5 65 max 45 340", sugar_limit) == CommandResult { exit_code: 1, stderr }
   })
 }
 
@@ -604,21 +621,22 @@ fn Sample.limits_broken_by(self, grams: Int) -> Text {
   if names.is_empty() { last } else { "{names.join(", ")} and {last}" }
 }
 
-fn Sample.outcome(self, wanted: Int) -> Outcome {
+// A reason quotes the batch as it was `spelled`.
+fn Sample.outcome(self, wanted: Int, spelled: Str) -> Outcome {
   Weights { exact_sugar, exact_water, fruit, sugar, water, batch } = @weights(wanted)
   if 100_000 * @fruit < @min_fruit * wanted {
-    return :rejected(@too_little_fruit(typed(@fruit), typed(wanted), @content(@fruit, wanted)))
+    return :rejected(@too_little_fruit(typed(@fruit), spelled, @content(@fruit, wanted)))
   }
 
   if exact_sugar < 0 {
     shortfall = hundredths(exact_sugar.abs().ceil_div(1_000_000))
     reason = "it would need negative sugar (-{shortfall} g): the fruit alone has more solids "
-      + "than a {typed(wanted)} g batch at {typed(@target_brix)} Brix"
+      + "than a {spelled} g batch at {typed(@target_brix)} Brix"
     return :rejected(reason)
   }
 
   if exact_water < 0 {
-    return :rejected(negative_evaporation(typed(wanted), exact_water.abs().ceil_div(1_000_000)))
+    return :rejected(negative_evaporation(spelled, exact_water.abs().ceil_div(1_000_000)))
   }
 
   if batch == 0 { return rejected_once_rounded("the batch would weigh 0 g") }
@@ -661,6 +679,8 @@ fn Sample.outcome(self, wanted: Int) -> Outcome {
   :recipe(lines + jars_line, last_line)
 }
 
+fn Sample.outcome_at(self, grams: Int) -> Outcome { @outcome(1000 * grams, "{grams}") }
+
 // No sample's smallest or largest batch is as many grams as this.
 const endless = 1_000_000_000
 
@@ -670,7 +690,7 @@ fn Sample.first_batch(self, is_reached: fn(Outcome) -> Bool) -> Int {
   var low = 1, high = endless
   while low < high {
     middle = (low + high) / 2
-    if is_reached(@outcome(1000 * middle)) { high = middle } else { low = middle + 1 }
+    if is_reached(@outcome_at(middle)) { high = middle } else { low = middle + 1 }
   }
 
   low
@@ -682,7 +702,7 @@ fn Sample.working(self) -> (Int, Int?)? {
     outcome => not outcome.blames("negative sugar")
       and not outcome.blames("more than the fruit holds")
   )
-  if @outcome(1000 * smallest) is :rejected(_) { return none }
+  if @outcome_at(smallest) is :rejected(_) { return none }
   too_large = @first_batch(outcome => outcome.is_too_large())
   (smallest, if too_large == endless { none } else { too_large - 1 })
 }
@@ -699,7 +719,7 @@ fn Sample.rejected(self, reason: Str) -> CommandResult {
 }
 
 fn Sample.expected(self) -> CommandResult {
-  match @outcome(@batch) {
+  match @outcome(@batch, typed(@batch)) {
     :recipe(lines, last_line) => CommandResult { stdout: lines + last_line }
     :rejected(reason) => @rejected(reason)
   }
@@ -714,7 +734,7 @@ fn Sample.trial_batch(self) -> Int {
 
 fn Sample.max_rejected(self, verdict: Str) -> CommandResult {
   grams = @trial_batch()
-  :rejected(reason) = @outcome(1000 * grams) else panic("max is rejected, but a batch works")
+  :rejected(reason) = @outcome_at(grams) else panic("max is rejected, but a batch works")
   @rejected("{verdict}; at {grams} g, {reason}")
 }
 
@@ -725,7 +745,7 @@ fn Sample.expected_for_max(self) -> CommandResult {
   grams = largest / step * step
   if grams < smallest { return @max_rejected("no whole number of jars can be made") }
   :recipe(lines, last_line) =
-    @outcome(1000 * grams) else panic("there's a gap in the batches that work")
+    @outcome_at(grams) else panic("there's a gap in the batches that work")
   limits = @limits_broken_by(grams + step)
   CommandResult { stdout: "{lines}Limited by         {limits}\n{last_line}" }
 }

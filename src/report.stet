@@ -226,6 +226,12 @@ fn rejection_text(rejection: Rejection, request: Request) -> Text {
   "once rounded to whole grams, {reason}"
 }
 
+fn trial_text(rejection: Rejection, request: Request) -> Text {
+  proved require is_first_fault(rejection.recipe, request, rejection.fault)
+
+  "at {rejection.recipe.batch} g, {rejection_text(rejection, request)}"
+}
+
 fn ending_text(working: Range?) -> Text {
   // The figures are the range's own ends, in full.
   claim match working {
@@ -247,21 +253,27 @@ fn ending_text(working: Range?) -> Text {
 
 // All that's reported for a rejection: its reason, and then the batches that would work.
 pub fn refusal_text(refusal: Refusal, request: Request) -> Text {
-  proved require if refusal is :faulty(rejection) {
+  proved require if refusal is :faulty(rejection)
+      | :no_batch(rejection)
+      | :no_whole_jars(rejection) {
     is_first_fault(rejection.recipe, request, rejection.fault)
   }
 
   spec ending = ending_text(batches.working(request))
   claim match refusal {
     :faulty(rejection) => result == "{rejection_text(rejection, request)}; {ending}"
-    :no_largest_batch => result == "there is no largest batch; {ending}"
-    :no_whole_jars => result == "no whole number of jars can be made; {ending}"
+    :no_upper_end => result == "there is no largest batch; {ending}"
+    :no_batch(trial) =>
+      result == "there is no largest batch; {trial_text(trial, request)}; {ending}"
+    :no_whole_jars(trial) =>
+      result == "no whole number of jars can be made; {trial_text(trial, request)}; {ending}"
   }
 
   reason = match refusal {
     :faulty(rejection) => rejection_text(rejection, request)
-    :no_largest_batch => "there is no largest batch"
-    :no_whole_jars => "no whole number of jars can be made"
+    :no_upper_end => "there is no largest batch"
+    :no_batch(trial) => "there is no largest batch; {trial_text(trial, request)}"
+    :no_whole_jars(trial) => "no whole number of jars can be made; {trial_text(trial, request)}"
   }
 
   "{reason}; {ending_text(batches.working(request))}"

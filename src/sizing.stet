@@ -43,7 +43,9 @@ pub type Limit = fruit_minimum | water_in_fruit | sugar_limit
 // Only the largest batch is limited by anything.
 pub data Plan { recipe: Recipe, limited_by: List<Limit> }
 
-pub type Refusal = faulty(Rejection) | no_largest_batch | no_whole_jars
+// `faulty` is for a batch that's given as a number, and the rest are for `max`. Their Rejection is
+// that of the trial batch.
+pub type Refusal = faulty(Rejection) | no_upper_end | no_batch(Rejection) | no_whole_jars(Rejection)
 
 // Batches are counted in whole jars, or in whole grams if there's no jar.
 pub spec fn step(jar: Jar?) -> Int {
@@ -88,6 +90,21 @@ fn limits_broken_by(request: Request, grams: big.Integer) -> List<Limit> {
   })
 }
 
+// The batch that shows why `max` is rejected.
+fn trial_batch(request: Request, jar: Jar?) -> big.Integer {
+  least = batches.smallest_to_hold_solids(request) else big.Integer.from_int(1)
+  filling = jars.fill(least, jar else Number(1))
+  if filling.over.is_zero() { least } else { least.sub(filling.over).add(filling.size) }
+}
+
+fn trial_rejection(request: Request, jar: Jar?) -> Rejection {
+  _ = recipe.plan(request, Number.whole(trial_batch(request, jar))) catch rejection {
+    return rejection
+  }
+
+  panic("max is only rejected if no batch of whole jars works")
+}
+
 fn plan_largest(request: Request, jar: Jar?) -> Plan fails Refusal {
   // The batch works, and no larger one does.
   claim if succeeds { is_candidate(request, jar, result.recipe.batch.top()) }
@@ -118,20 +135,20 @@ fn plan_largest(request: Request, jar: Jar?) -> Plan fails Refusal {
 
   // It's only refused for a reason that's true.
   claim never fails :faulty(_)
-  claim (fails :no_largest_batch) == not has_largest(request)
-  claim if fails :no_whole_jars {
+  claim (fails :no_batch(_) or fails :no_upper_end) == not has_largest(request)
+  claim if fails :no_whole_jars(_) {
     every other: Whole { not is_candidate(request, jar, other.grams) }
   }
 
-  range = batches.working(request) else fail Refusal.no_largest_batch
+  range = batches.working(request) else fail Refusal.no_batch(trial_rejection(request, jar))
   proof top_of_range_is_largest(request, range)
-  largest = range.largest else fail Refusal.no_largest_batch
+  largest = range.largest else fail Refusal.no_upper_end
 
   // Counting in whole grams is the same as filling jars of 1 g.
   filling = jars.fill(largest, jar else Number(1))
   grams = largest.sub(filling.over)
   proof last_multiple(largest.value(), step(jar), filling.count.value(), grams.value())
-  if grams.compare(range.smallest) < 0 { fail Refusal.no_whole_jars }
+  if grams.compare(range.smallest) < 0 { fail Refusal.no_whole_jars(trial_rejection(request, jar)) }
 
   jam = recipe.plan(request, Number.whole(grams)) catch _ { panic("a batch in the range works") }
   proof limits.larger_is_large_enough(request, grams.value(), grams.value() + step(jar))
