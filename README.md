@@ -124,6 +124,8 @@ The batches that work (src/batches.stet, src/sizing.stet and src/jars.stet):
   There's always at least one.
 - `max` is rejected only if there's no largest batch, or if no batch that works is a whole number of
   jars. You're told which.
+- Unless the batches that work have no upper end, a rejected `max` quotes the weight that's described
+  above, with the very reason that `--batch` gets for that weight.
 - A batch that you give as a number gets the same recipe or rejection with or without a jar.
 - The full jars and what's over add up to the batch that's shown, and what's over is less than a
   jar.

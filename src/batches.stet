@@ -97,9 +97,19 @@ fn Range.passing(take self, check: Check) -> Range? {
 
 // The smallest whole-gram batch whose exact sugar isn't negative, if there is one.
 pub fn smallest_to_hold_solids(request: Request) -> big.Integer? {
+  claim every batch: Whole {
+    limits.holds_solids(request, batch.grams)
+      == (result is some(least) and least.value() <= batch.grams)
+  }
+
   solids = request.fruit_brix.percent_of(request.fruit)
   every_batch = Range { smallest: big.Integer.from_int(1), largest: none }
-  every_batch.passing(at_least(request.target_brix, solids))?.smallest
+  check = at_least(request.target_brix, solids)
+  prove value(solids) == limits.fruit_solids(request)
+  prove check.rate.value() <= 0
+  range = try every_batch.passing(check)
+  prove range.largest is none
+  range.smallest
 }
 
 // Returns none if no whole-gram batch works.

@@ -47,10 +47,13 @@ pub spec fn is_within_sugar_limit(request: Request, grams: Int) -> Bool {
   }
 }
 
+// Its exact sugar isn't negative.
+pub spec fn holds_solids(request: Request, grams: Int) -> Bool {
+  grams >= 1 and not share(value(request.target_brix), grams).is_below(fruit_solids(request))
+}
+
 pub spec fn is_large_enough(request: Request, grams: Int) -> Bool {
-  grams >= 1
-    and not share(value(request.target_brix), grams).is_below(fruit_solids(request))
-    and dry_limit(request).is_below(jam_water(request, grams))
+  holds_solids(request, grams) and dry_limit(request).is_below(jam_water(request, grams))
 }
 
 pub spec fn is_small_enough(request: Request, grams: Int) -> Bool {

@@ -229,6 +229,9 @@ fn rejection_text(rejection: Rejection, request: Request) -> Text {
 fn trial_text(rejection: Rejection, request: Request) -> Text {
   proved require is_first_fault(rejection.recipe, request, rejection.fault)
 
+  // It quotes the batch that was rejected, and then that batch's own reason, word for word.
+  claim result == "at {rejection.recipe.batch} g, " + rejection_text(rejection, request)
+
   "at {rejection.recipe.batch} g, {rejection_text(rejection, request)}"
 }
 
@@ -253,11 +256,7 @@ fn ending_text(working: Range?) -> Text {
 
 // All that's reported for a rejection: its reason, and then the batches that would work.
 pub fn refusal_text(refusal: Refusal, request: Request) -> Text {
-  proved require if refusal is :faulty(rejection)
-      | :no_batch(rejection)
-      | :no_whole_jars(rejection) {
-    is_first_fault(rejection.recipe, request, rejection.fault)
-  }
+  proved require sizing.gives_first_fault(refusal, request)
 
   spec ending = ending_text(batches.working(request))
   claim match refusal {

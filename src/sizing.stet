@@ -2,7 +2,7 @@
 import big
 import ./batches { Range }
 import ./jars { Jar }
-import ./limits { Whole, works }
+import ./limits { Whole, holds_solids, works }
 import ./number { Number }
 import ./numeral
 import ./recipe { Recipe, Rejection, Request }
@@ -47,6 +47,12 @@ pub data Plan { recipe: Recipe, limited_by: List<Limit> }
 // that of the trial batch.
 pub type Refusal = faulty(Rejection) | no_upper_end | no_batch(Rejection) | no_whole_jars(Rejection)
 
+pub spec fn gives_first_fault(refusal: Refusal, request: Request) -> Bool {
+  if refusal is :faulty(rejection) | :no_batch(rejection) | :no_whole_jars(rejection) {
+    recipe.is_first_fault(rejection.recipe, request, rejection.fault)
+  }
+}
+
 // Batches are counted in whole jars, or in whole grams if there's no jar.
 pub spec fn step(jar: Jar?) -> Int {
   claim result >= 1
@@ -90,14 +96,40 @@ fn limits_broken_by(request: Request, grams: big.Integer) -> List<Limit> {
   })
 }
 
-// The batch that shows why `max` is rejected.
+// The batch that shows why `max` is rejected. It's the fewest whole jars whose exact sugar isn't
+// negative, or one jar if every batch's is.
+spec fn is_trial_batch(request: Request, jar: Jar?, grams: Int) -> Bool {
+  if holds_solids(request, grams) {
+    grams % step(jar) == 0 and every other: Whole {
+      if holds_solids(request, other.grams) and other.grams % step(jar) == 0 {
+        grams <= other.grams
+      }
+    }
+  } else {
+    grams == step(jar) and every other: Whole { not holds_solids(request, other.grams) }
+  }
+}
+
 fn trial_batch(request: Request, jar: Jar?) -> big.Integer {
+  claim is_trial_batch(request, jar, result.value())
+
   least = batches.smallest_to_hold_solids(request) else big.Integer.from_int(1)
   filling = jars.fill(least, jar else Number(1))
   if filling.over.is_zero() { least } else { least.sub(filling.over).add(filling.size) }
 }
 
 fn trial_rejection(request: Request, jar: Jar?) -> Rejection {
+  proved require every other: Whole { not is_candidate(request, jar, other.grams) }
+
+  // It's the rejection that typing the trial batch gets.
+  claim result.recipe.batch.places == 0 and is_trial_batch(request, jar, result.recipe.batch.top())
+  claim any recipe.plan(asked, weight) failed rejection {
+    asked == request
+      and weight.places == 0
+      and weight.top() == result.recipe.batch.top()
+      and rejection == result
+  }
+
   _ = recipe.plan(request, Number.whole(trial_batch(request, jar))) catch rejection {
     return rejection
   }
@@ -140,6 +172,10 @@ fn plan_largest(request: Request, jar: Jar?) -> Plan fails Refusal {
     every other: Whole { not is_candidate(request, jar, other.grams) }
   }
 
+  // It says why, unless the batches that work have no upper end.
+  claim (fails :no_batch(_)) == every other: Whole { not works(request, other.grams) }
+  claim if fails :no_batch(trial) | :no_whole_jars(trial) { trial == trial_rejection(request, jar) }
+
   range = batches.working(request) else fail Refusal.no_batch(trial_rejection(request, jar))
   proof top_of_range_is_largest(request, range)
   largest = range.largest else fail Refusal.no_upper_end
@@ -157,6 +193,7 @@ fn plan_largest(request: Request, jar: Jar?) -> Plan fails Refusal {
 
 pub fn plan(request: Request, batch: Batch, jar: Jar?) -> Plan fails Refusal {
   claim if succeeds { recipe.is_cookable(result.recipe, request) }
+  claim if fails refusal { gives_first_fault(refusal, request) }
 
   // A batch that's given as a number is planned as it is, whatever the jar.
   claim if batch is :grams(weight) and recipe.plan(request, weight) returns jam {
