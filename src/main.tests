@@ -492,6 +492,28 @@ table OptionName | flag: Str       | figure: Str {
   min_fruit      | "--min-fruit"   | "45"
 }
 
+// Runs a recipe that works, but with `figure` for the option `flag`.
+fn run_with(flag: Str, figure: Str) -> CommandResult {
+  others = OptionName.all.filter(option => option.flag != flag)
+  run_command(others.map(option => "{option.flag} {option.figure} ").join("") + "{flag}={figure}")
+}
+
+// Makes a mistake, and then types each figure in its message, apart from the 0 of "more than 0".
+fn follow_advice(flag: Str, mistake: Str) {
+  answer = run_with(flag, mistake)
+  expect answer.exit_code == 2 and answer.stderr.starts_with("jam: {flag}")
+  for word in answer.stderr.replace("more than 0", "").replace(",", "").words() {
+    if word == "max" or word.to_float() is not none {
+      expect run_with(flag, word).exit_code is 0 | 1
+    }
+  }
+}
+
+test "the advice on a mistyped sugar limit, jar or Brix can be followed" with scenarios {
+  (flag, mistake) = each(("--sugar-limit", "3kg"), ("--jar", "max"), ("--target-brix", "65%"))
+  with_tool(() => follow_advice(flag, mistake))
+}
+
 // Options stand on the command line in order of `place`.
 data Style { place: u8, is_joined: Bool }
 data Extra { option: OptionName, figure: ExtraFigure, style: Style }
