@@ -514,6 +514,18 @@ test "the advice on a mistyped sugar limit, jar or Brix can be followed" with sc
   with_tool(() => follow_advice(flag, mistake))
 }
 
+test "every option accepts each figure that any of its messages suggests" with scenarios {
+  mistake = each("lots", "3kg", "9,5", "", "-1")
+  with_tool(() => {
+    // The options come from the help, so that a new one is tried too.
+    flags = run_command("--help").stdout
+      .words()
+      .filter(word => word.starts_with("--") and word != "--help")
+    expect flags.size >= 7
+    for flag in flags { follow_advice(flag, mistake) }
+  })
+}
+
 // Options stand on the command line in order of `place`.
 data Style { place: u8, is_joined: Bool }
 data Extra { option: OptionName, figure: ExtraFigure, style: Style }
