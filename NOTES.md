@@ -22,6 +22,7 @@ None.
 13. I'm warned just when the Brix that I'm shown is more than 1 from my target.
 14. "Limited by" names every limit that stops the next gram or jar, and no other.
 15. The reason that a rejected `max` gives for a weight is the one that I'd get by typing that weight.
+16. Any figure that a message suggests is one that its option accepts.
 
 ## Other rules
 - A target that works exactly, but fails once rounded, is rejected, and the reason says that

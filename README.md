@@ -156,6 +156,7 @@ places while it adds two figures or takes a percentage.
 
 - Finding each option on the command line and giving it the right check, `--help`, and the message
   and exit code for a bad option or lost output.
+- That each option accepts any figure that its messages suggest.
 - That no figure is silently ignored: a repeated option is refused, and so is a figure with no
   option.
 - The rest of the words in a recipe or a rejection, and the figures that they repeat, such as your

@@ -385,9 +385,9 @@ test "a bad sugar limit is named, and exits with 2" with scenarios {
     ("880.5", ": has to be a whole number, 0 or more"),
     ("880.000000000000000000001", ": has to be a whole number, 0 or more"),
     ("-1", ": has to be a whole number, 0 or more"),
-    ("3kg", " has to be a number, such as 1000 or 9.5"),
-    ("3e3", " has to be a number, such as 1000 or 9.5"),
-    ("max", " has to be a number, such as 1000 or 9.5"),
+    ("3kg", " has to be a number with no unit or comma, such as 50"),
+    ("3e3", " has to be a number with no unit or comma, such as 50"),
+    ("max", " has to be a number with no unit or comma, such as 50"),
   )
   with_tool(() => {
     expect run_jam("1000 9.5 65 1500 45", sugar_limit)
@@ -404,7 +404,7 @@ test "the ends of each range are allowed, and so is a minimum above 100" with sc
 test "a bad or missing figure is named, and exits with 2" with scenarios {
   (figures, message) = each(
     ("0 10 65 1500 45", "--fruit: has to be more than 0"),
-    ("1kg 10 65 1500 45", "--fruit has to be a number, such as 1000 or 9.5"),
+    ("1kg 10 65 1500 45", "--fruit has to be a number with no unit or comma, such as 50"),
     ("1000 -0.1 65 1500 45", "--fruit-brix: has to be from 0 to 100"),
     ("1000 100.01 65 1500 45", "--fruit-brix: has to be from 0 to 100"),
     ("1000 100.000000000000000000001 65 1500 45", "--fruit-brix: has to be from 0 to 100"),
@@ -414,15 +414,15 @@ test "a bad or missing figure is named, and exits with 2" with scenarios {
     ("1000 10 65 0 45", "--batch: has to be more than 0"),
     ("1000 10 65 -1500 45", "--batch: has to be more than 0"),
     ("1000 10 65 MAX 45", "--batch has to be a number, such as 1000 or 9.5, or max"),
-    ("max 10 65 1500 45", "--fruit has to be a number, such as 1000 or 9.5"),
-    ("1000 10 65 max 45 max", "--jar has to be a number, such as 1000 or 9.5"),
+    ("max 10 65 1500 45", "--fruit has to be a number with no unit or comma, such as 50"),
+    ("1000 10 65 max 45 max", "--jar has to be a number with no unit or comma, such as 50"),
     ("1000 10 65 1500 -1", "--min-fruit: can't be negative"),
     ("1000 10 65 1500", "--min-fruit is needed"),
     ("1000 10 65 1500 45 0", "--jar: has to be a whole number, 1 or more"),
     ("1000 10 65 1500 45 -250", "--jar: has to be a whole number, 1 or more"),
     ("1000 10 65 1500 45 0.5", "--jar: has to be a whole number, 1 or more"),
     ("1000 10 65 1500 45 250.000000000000000000001", "--jar: has to be a whole number, 1 or more"),
-    ("1000 10 65 1500 45 250g", "--jar has to be a number, such as 1000 or 9.5"),
+    ("1000 10 65 1500 45 250g", "--jar has to be a number with no unit or comma, such as 50"),
   )
   with_tool(() => {
     expect run_jam(figures)

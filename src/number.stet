@@ -113,7 +113,8 @@ pub fn Number.is_whole(self) -> Bool {
 }
 
 pub Number is Shown, FromText {
-  misfit = "has to be a number, such as 1000 or 9.5"
+  // Several options share this message, so its figure has to be in range for all of them.
+  misfit = "has to be a number with no unit or comma, such as 50"
 
   // Writes every decimal place, even a zero at the end.
   fn text(self) -> Text {
