@@ -66,7 +66,7 @@ cmp /dev/null out
 echo 'jam: rejected: once rounded to whole grams, there would be no fruit;' \
   'no whole-gram batch would work' | cmp - err
 
-# The longest reason quotes four such figures.
+# A reason can quote four such figures.
 fruit="1.$zeros${zeros}1"
 batch="100.$zeros${zeros}1"
 expect_exit 1 "$PROGRAM" --fruit "$fruit" --fruit-brix 10 --target-brix 65 --batch "$batch" \
@@ -114,3 +114,27 @@ echo 'jam: rejected: it would need 6 g of sugar, and the limit is 5 g;' \
 
 expect_exit 2 with_sugar_limit "5.${long}1" --batch 10
 expect_text err '--sugar-limit: has to be a whole number, 0 or more'
+
+# The warning goes by every digit of the target. Both recipes are shown at 64.00 Brix.
+expect_exit 0 "$PROGRAM" --fruit 10 --fruit-brix 10 --target-brix "65.${long}0" --batch 25 \
+  --min-fruit 35
+tail -n 1 out > last
+expect_text last 'Fruit content'
+expect_exit 0 "$PROGRAM" --fruit 10 --fruit-brix 10 --target-brix "65.${long}1" --batch 25 \
+  --min-fruit 35
+tail -n 1 out > last
+expect_text last 'more than 1 Brix off target'
+
+# All three limits can stop the very same gram.
+expect_exit 0 timeout 10 "$PROGRAM" --fruit "1$long" --fruit-brix "0.$long" \
+  --target-brix "50.$long" --batch max --min-fruit "50.$long" --sugar-limit "1$long"
+tail -n 1 out > last
+expect_text last 'the fruit minimum, the water in the fruit and the sugar limit'
+
+# A rejected max has the longest message of all, since it quotes a batch with twice the digits.
+weight="1$long$long"
+expect_exit 1 timeout 10 "$PROGRAM" --fruit "1$long" --fruit-brix "0.1$long" \
+  --target-brix "0.${long}1" --batch max --min-fruit "45.$long" --jar "1$long"
+printf '%s %s %s\n' "jam: rejected: there is no largest batch; at $weight g, there would be" \
+  "too little fruit: 1$long g in a $weight g batch is 0.${long#000}100 g per 100 g," \
+  "and the minimum is 45.$long; no whole-gram batch would work" | cmp - err
