@@ -60,6 +60,10 @@ and any sugar limit. Every rejection ends with all the batches that work, in one
     ; whole-gram batches of 95 g or more would work
     ; no whole-gram batch would work
 
+A batch with a fraction may get a recipe while the whole gram that it's shown as is rejected. With the
+first example's other figures, `--batch 146.2` gets a recipe for 146 g, but `--batch 146` would need
+negative sugar.
+
 `--batch max` plans the largest whole-gram batch that works, or with `--jar`, the largest that's a
 whole number of jars:
 

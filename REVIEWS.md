@@ -1,5 +1,7 @@
 # Reviews
 
+The owner has since decided points 1 to 5 below. README.md says what holds today.
+
 ## 2027-01-06, after `--sugar-limit`
 
 No bug was found.

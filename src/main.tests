@@ -205,6 +205,13 @@ test "a rejection says so if the batches that would work have no upper end" with
   })
 }
 
+test "a batch with a fraction may be shown as a whole gram that's rejected" with scenarios {
+  with_tool(() => {
+    expect run_jam("1000 9.5 65 146.2 45").stdout.contains("Finished batch      146 g")
+    expect run_jam("1000 9.5 65 146 45").stderr.contains("negative sugar (-0.10 g)")
+  })
+}
+
 test "fruit that rounds to 0 g is rejected, even with no minimum" with scenarios {
   fruit = each("0.4", "0.499999999999999999999", "0.2")
   stderr = "jam: rejected: once rounded to whole grams, there would be no fruit; "
