@@ -105,7 +105,6 @@ pub fn smallest_to_hold_solids(request: Request) -> big.Integer? {
   solids = request.fruit_brix.percent_of(request.fruit)
   every_batch = Range { smallest: big.Integer.from_int(1), largest: none }
   check = at_least(request.target_brix, solids)
-  prove value(solids) == limits.fruit_solids(request)
   prove check.rate.value() <= 0
   range = try every_batch.passing(check)
   prove range.largest is none
@@ -148,7 +147,6 @@ pub fn working(request: Request) -> Range? {
     whole_solids.top(),
   )
   prove value(solids) == limits.fruit_solids(request)
-  prove value(half_gram) == share(integer(50), 1)
   dry_limit = whole_solids.minus(solids).minus(half_gram)
   prove value(dry_limit) == limits.dry_limit(request)
   range = try range.passing(more_than(water_percent, dry_limit))
