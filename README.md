@@ -165,6 +165,7 @@ places while it adds two figures or takes a percentage.
   option.
 - The rest of the words in a recipe or a rejection, and the figures that they repeat, such as your
   target and your minimum.
+- The order of the limits in "Limited by", and the comma and "and" between them.
 - That figures of 130,000 digits are answered in seconds.
 - That long figures don't use up the memory or the stack, or overflow a count of decimal places.
 

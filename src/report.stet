@@ -72,6 +72,8 @@ fn recipe_text(jam: Recipe, request: Request) -> Text {
 
   claim result.contains("Actual Brix        {jam.brix(request)} ")
   claim result.contains("Fruit content      {fruit_content(jam, request)} g")
+
+  // Its last line can't be taken for the warning.
   claim not result.ends_with("?")
 
   // The sugar never outweighs the batch, nor the water the fruit.
