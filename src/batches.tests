@@ -1,14 +1,7 @@
-import ./helpers { parsed, request_for }
-
-// Takes "FRUIT FRUIT_BRIX TARGET_BRIX MIN_FRUIT", and then any SUGAR_LIMIT.
-fn request_without_batch(figures: Str) -> Request {
-  var words = figures.words().list()
-  words.insert(3, "1")
-  request_for(words.join(" ")).0
-}
+import ./helpers { parsed, request_in }
 
 fn range_for(figures: Str) -> Text {
-  range = working(request_without_batch(figures)) else return "none"
+  range = working(request_in(figures)) else return "none"
   if range.largest is some(largest) {
     "{range.smallest} to {largest}"
   } else {
@@ -39,23 +32,23 @@ test "there may be one batch, no upper end or no batch" {
 
 test "the sugar limit can set the upper end, or leave no batch" {
   // A batch of 4923 g needs 3000.2 g of sugar.
-  expect range_for("2350 8.5 65 45 3000") == "308 to 4923"
-  expect range_for("2350 8.5 65 45 3195") == "308 to 5222"
-  expect range_for("1000 9.5 100 0 500") == "95 to 595"
+  expect range_for("2350 8.5 65 45 sugar-limit=3000") == "308 to 4923"
+  expect range_for("2350 8.5 65 45 sugar-limit=3195") == "308 to 5222"
+  expect range_for("1000 9.5 100 0 sugar-limit=500") == "95 to 595"
 
   // A batch of 401 g needs 100.5 g, which rounds up.
-  expect range_for("1000 10 50 0 100") == "200 to 400"
+  expect range_for("1000 10 50 0 sugar-limit=100") == "200 to 400"
 
   // The smallest batch needs 0.45 g in the first, and 0.55 g in the second.
-  expect range_for("1000 9.51 65 45 0") == "147 to 147"
-  expect range_for("1000 9.5 65 45 0") == "none"
+  expect range_for("1000 9.51 65 45 sugar-limit=0") == "147 to 147"
+  expect range_for("1000 9.5 65 45 sugar-limit=0") == "none"
 
   // At 0 Brix, no batch needs any sugar.
-  expect range_for("1000 0 0 0 0") == "1 to 1000"
+  expect range_for("1000 0 0 0 sugar-limit=0") == "1 to 1000"
 }
 
 fn compare_with_trying_each(figures: Str) {
-  request = request_without_batch(figures)
+  request = request_in(figures)
   range = working(request)
   for grams in 1..=60 {
     batch = big.Integer.from_int(grams)
@@ -82,7 +75,8 @@ test "a batch is in the range just when it gets a recipe, on ties with a sugar l
   fruit = each("0.5", "5", "10.4")
   fruit_brix = each("0", "10", "100")
   target_brix = each("0", "50", "75", "100")
-  compare_with_trying_each("{fruit} {fruit_brix} {target_brix} 0 {each("0", "1", "4.0")}")
+  sugar_limit = each("0", "1", "4.0")
+  compare_with_trying_each("{fruit} {fruit_brix} {target_brix} 0 sugar-limit={sugar_limit}")
 }
 
 type FruitTenths = Int where 1 <= it <= 150
@@ -98,5 +92,5 @@ test "a batch is in the range just when it gets a recipe, on drawn figures" (
 ) {
   figures = "{fruit / 10}.{fruit % 10} {fruit_brix} {target_brix} {minimum}"
   compare_with_trying_each(figures)
-  compare_with_trying_each("{figures} {sugar_limit}")
+  compare_with_trying_each("{figures} sugar-limit={sugar_limit}")
 }

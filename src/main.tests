@@ -1,15 +1,12 @@
 // These tests run the real main on a simulated machine.
 import server/scenarios { CommandResult, run_command }
+import ./helpers { figures_in }
 
 fn with_tool(scene: fn()) { scenarios.run(main, autostart: false, scene) }
 
-// Takes "FRUIT FRUIT_BRIX TARGET_BRIX BATCH MIN_FRUIT", and then any JAR.
-fn run_jam(figures: Str, sugar_limit: Str? = none) -> CommandResult {
-  names = ["fruit", "fruit-brix", "target-brix", "batch", "min-fruit", "jar"]
-  var arguments = ""
-  for at, figure in figures.words().list() { arguments.add("--{names[at]} {figure} ") }
-  if sugar_limit is some(grams) { arguments.add("--sugar-limit {grams}") }
-  run_command(arguments)
+// `figures` is a row, as helpers.tests describes.
+fn run_jam(figures: Str) -> CommandResult {
+  run_command(figures_in(figures).map((option, figure) => "--{option} {figure}").join(" "))
 }
 
 test "a recipe goes to standard output" with scenarios {
@@ -24,7 +21,7 @@ test "a recipe goes to standard output" with scenarios {
 
     """
   with_tool(() => {
-    expect run_jam("1000 9.5 65 1500 45") == CommandResult { stdout }
+    expect run_jam("1000 9.5 65 45 batch=1500") == CommandResult { stdout }
   })
 }
 
@@ -42,7 +39,7 @@ test "kilograms typed as grams still get a recipe, but with a warning" with scen
 
     """
   with_tool(() => {
-    expect run_jam("1.500 9.5 65 2.500 45") == CommandResult { stdout: lines + warning }
+    expect run_jam("1.500 9.5 65 45 batch=2.500") == CommandResult { stdout: lines + warning }
   })
 }
 
@@ -57,7 +54,9 @@ test "a recipe that's exactly 1 Brix off has no warning" with scenarios {
     Fruit content      40.00 g per 100 g (minimum 35)
 
     """
-  with_tool(() => { expect run_jam("10 10 65 25 35") == CommandResult { stdout } })
+  with_tool(() => {
+    expect run_jam("10 10 65 35 batch=25") == CommandResult { stdout }
+  })
 }
 
 test "the jars are those of the batch that's shown, and change nothing else" with scenarios {
@@ -69,9 +68,9 @@ test "the jars are those of the batch that's shown, and change nothing else" wit
     ("1500", "1", "1500 of 1 g, and 0 g over"),
   )
   with_tool(() => {
-    plain = run_jam("1000 9.5 65 {batch} 45").stdout
+    plain = run_jam("1000 9.5 65 45 batch={batch}").stdout
     expect plain.contains("Finished batch     1500 g")
-    expect run_jam("1000 9.5 65 {batch} 45 {jar}")
+    expect run_jam("1000 9.5 65 45 batch={batch} jar={jar}")
       == CommandResult { stdout: "{plain}Jars               {jars}\n" }
   })
 }
@@ -89,7 +88,7 @@ test "max plans the largest batch, and says what limits it" with scenarios {
 
     """
   with_tool(() => {
-    expect run_jam("2350 8.5 65 max 45") == CommandResult { stdout }
+    expect run_jam("2350 8.5 65 45 batch=max") == CommandResult { stdout }
   })
 }
 
@@ -107,40 +106,40 @@ test "with a jar, max plans the most whole jars" with scenarios {
 
     """
   with_tool(() => {
-    expect run_jam("2350 8.5 65 max 45 340") == CommandResult { stdout }
+    expect run_jam("2350 8.5 65 45 batch=max jar=340") == CommandResult { stdout }
   })
 }
 
 test "max prints what its number would, and the limits that the next batch breaks" with scenarios {
-  (start, largest, rest, limit) = each(
-    ("1000 9.5 65", 2585, "35", "the water in the fruit"),
-    ("1000 9.5 65", 2500, "35 250", "the water in the fruit"),
+  (figures, largest, limit) = each(
+    ("1000 9.5 65 35", 2585, "the water in the fruit"),
+    ("1000 9.5 65 35 jar=250", 2500, "the water in the fruit"),
     // A jar more would pass the minimum too.
-    ("1000 9.5 65", 2500, "35 500", "the fruit minimum and the water in the fruit"),
+    ("1000 9.5 65 35 jar=500", 2500, "the fruit minimum and the water in the fruit"),
     // A gram more only has too little fruit once it's rounded.
-    ("1000.4 9.5 65", 2222, "45", "the fruit minimum"),
+    ("1000.4 9.5 65 45", 2222, "the fruit minimum"),
     // So does this, which only needs negative evaporation before it's rounded.
-    ("1000.4 10 59.49", 2222, "45", "the fruit minimum and the water in the fruit"),
-    ("100 50 50", 100, "0 100", "the water in the fruit"),
+    ("1000.4 10 59.49 45", 2222, "the fruit minimum and the water in the fruit"),
+    ("100 50 50 0 jar=100", 100, "the water in the fruit"),
   )
   with_tool(() => {
-    plain = run_jam("{start} {largest} {rest}").stdout
-    expect run_jam("{start} max {rest}")
+    plain = run_jam("{figures} batch={largest}").stdout
+    expect run_jam("{figures} batch=max")
       == CommandResult { stdout: "{plain}Limited by         {limit}\n" }
   })
 }
 
 test "max is rejected if there's no largest batch, with or without a jar" with scenarios {
   (figures, rest) = each(
-    ("1000 9.5 100 max 0", "whole-gram batches of 95 g or more would work"),
-    ("1000 9.5 100 max 0 340", "whole-gram batches of 95 g or more would work"),
+    ("1000 9.5 100 0 batch=max", "whole-gram batches of 95 g or more would work"),
+    ("1000 9.5 100 0 batch=max jar=340", "whole-gram batches of 95 g or more would work"),
     (
-      "1000 70 65 max 0",
+      "1000 70 65 0 batch=max",
       "at 1077 g, it would need negative evaporation (-76.95 g): the fruit and sugar together "
         + "weigh less than the 1077 g batch; no whole-gram batch would work",
     ),
     (
-      "1000 70 65 max 0 340",
+      "1000 70 65 0 batch=max jar=340",
       "at 1360 g, it would need negative evaporation (-176.00 g): the fruit and sugar together "
         + "weigh less than the 1360 g batch; no whole-gram batch would work",
     ),
@@ -154,14 +153,14 @@ test "max is rejected if there's no largest batch, with or without a jar" with s
 test "max is rejected if no batch that works is a whole number of jars" with scenarios {
   (figures, reason, range) = each(
     (
-      "150 10 65 max 45 340",
+      "150 10 65 45 batch=max jar=340",
       "at 340 g, there would be too little fruit: "
         + "150 g in a 340 g batch is 44.11 g per 100 g, and the minimum is 45",
       "24 g to 333 g",
     ),
     // One jar is too small a batch, and two are too large.
     (
-      "1000 60 65 max 45 900",
+      "1000 60 65 45 batch=max jar=900",
       "at 1800 g, it would need negative evaporation (-230.00 g): "
         + "the fruit and sugar together weigh less than the 1800 g batch",
       "924 g to 1142 g",
@@ -179,19 +178,19 @@ test "a rejection prints only its reason, and exits with 1" with scenarios {
     + "1000 g in a 2500 g batch is 40.00 g per 100 g, and the minimum is 45; "
     + "whole-gram batches from 147 g to 2222 g would work\n"
   with_tool(() => {
-    expect run_jam("1000 9.5 65 2500 45") == CommandResult { exit_code: 1, stderr }
+    expect run_jam("1000 9.5 65 45 batch=2500") == CommandResult { exit_code: 1, stderr }
   })
 }
 
 test "a rejection ends with the batches that would work, whichever was asked for" with scenarios {
-  (start, minimum, ending) = each(
-    ("2350 8.5 65", "45", "whole-gram batches from 308 g to 5222 g would work"),
-    ("100 50 50", "0", "whole-gram batches from 100 g to 100 g would work"),
-    ("1000 70 65", "0", "no whole-gram batch would work"),
+  (figures, ending) = each(
+    ("2350 8.5 65 45", "whole-gram batches from 308 g to 5222 g would work"),
+    ("100 50 50 0", "whole-gram batches from 100 g to 100 g would work"),
+    ("1000 70 65 0", "no whole-gram batch would work"),
   )
   batch = each("0.1", "99.5", "5440")
   with_tool(() => {
-    answer = run_jam("{start} {batch} {minimum}")
+    answer = run_jam("{figures} batch={batch}")
     expect answer.exit_code == 1 and answer.stdout == ""
     expect answer.stderr.ends_with("; {ending}\n")
   })
@@ -201,14 +200,14 @@ test "a rejection says so if the batches that would work have no upper end" with
   stderr = "jam: rejected: it would need negative sugar (-1.00 g): the fruit alone has more solids "
     + "than a 94 g batch at 100 Brix; whole-gram batches of 95 g or more would work\n"
   with_tool(() => {
-    expect run_jam("1000 9.5 100 94 0") == CommandResult { exit_code: 1, stderr }
+    expect run_jam("1000 9.5 100 0 batch=94") == CommandResult { exit_code: 1, stderr }
   })
 }
 
 test "a batch with a fraction may be shown as a whole gram that's rejected" with scenarios {
   with_tool(() => {
-    expect run_jam("1000 9.5 65 146.2 45").stdout.contains("Finished batch      146 g")
-    expect run_jam("1000 9.5 65 146 45").stderr.contains("negative sugar (-0.10 g)")
+    expect run_jam("1000 9.5 65 45 batch=146.2").stdout.contains("Finished batch      146 g")
+    expect run_jam("1000 9.5 65 45 batch=146").stderr.contains("negative sugar (-0.10 g)")
   })
 }
 
@@ -217,7 +216,7 @@ test "fruit that rounds to 0 g is rejected, even with no minimum" with scenarios
   stderr = "jam: rejected: once rounded to whole grams, there would be no fruit; "
     + "no whole-gram batch would work\n"
   with_tool(() => {
-    expect run_jam("{fruit} 10 99 10 0") == CommandResult { exit_code: 1, stderr }
+    expect run_jam("{fruit} 10 99 0 batch=10") == CommandResult { exit_code: 1, stderr }
   })
 }
 
@@ -233,15 +232,15 @@ test "half a gram of fruit rounds up, and is enough" with scenarios {
 
     """
   with_tool(() => {
-    expect run_jam("0.5 10 96 9.5 0") == CommandResult { stdout: lines + warning }
+    expect run_jam("0.5 10 96 0 batch=9.5") == CommandResult { stdout: lines + warning }
   })
 }
 
 test "any other reason comes before having no fruit" with scenarios {
   (figures, reason) = each(
-    ("0.4 10 65 0.4 0", "the batch would weigh 0 g"),
-    ("0.49 10 99 10 1", "there would be too little fruit: 0 g in a 10 g batch"),
-    ("0.4 10 65 0.6 0", "it would need negative evaporation (-1.00 g)"),
+    ("0.4 10 65 0 batch=0.4", "the batch would weigh 0 g"),
+    ("0.49 10 99 1 batch=10", "there would be too little fruit: 0 g in a 10 g batch"),
+    ("0.4 10 65 0 batch=0.6", "it would need negative evaporation (-1.00 g)"),
   )
   with_tool(() => {
     answer = run_jam(figures)
@@ -252,17 +251,17 @@ test "any other reason comes before having no fruit" with scenarios {
 
 test "a recipe within the sugar limit is printed as usual" with scenarios {
   (figures, sugar_limit, sugar) = each(
-    ("1000 9.5 65 1500 45", "3000", " 880"),
+    ("1000 9.5 65 45 batch=1500", "3000", " 880"),
     // The exact sugar is 880.26 g.
-    ("1000 9.5 65 1500.4 45 340", "880.0", " 880"),
-    ("1000 13 65 200 45", "0", "   0"),
+    ("1000 9.5 65 45 batch=1500.4 jar=340", "880.0", " 880"),
+    ("1000 13 65 45 batch=200", "0", "   0"),
     // A gram more needs 3195.2 g, which is within the limit once it's rounded.
-    ("2350 8.5 65 max 45", "3195", "3195"),
+    ("2350 8.5 65 45 batch=max", "3195", "3195"),
   )
   with_tool(() => {
     stdout = run_jam(figures).stdout
     expect stdout.contains("Sugar to add       {sugar} g\n")
-    expect run_jam(figures, sugar_limit) == CommandResult { stdout }
+    expect run_jam("{figures} sugar-limit={sugar_limit}") == CommandResult { stdout }
   })
 }
 
@@ -270,7 +269,8 @@ test "a batch that needs more sugar is rejected, and only smaller ones are offer
   stderr = "jam: rejected: it would need 1622 g of sugar, and the limit is 1621 g; "
     + "whole-gram batches from 172 g to 2666 g would work\n"
   with_tool(() => {
-    expect run_jam("1200 9.3 65 2666.4 45", "1621.0") == CommandResult { exit_code: 1, stderr }
+    expect run_jam("1200 9.3 65 45 batch=2666.4 sugar-limit=1621.0")
+      == CommandResult { exit_code: 1, stderr }
   })
 }
 
@@ -280,24 +280,25 @@ test "another fault is given before too much sugar, but its ending keeps to the 
     + "1000 g in a 2500 g batch is 40.00 g per 100 g, and the minimum is 45; "
     + "whole-gram batches from 147 g to 2222 g would work\n"
   with_tool(() => {
-    expect run_jam("1000 9.5 65 2500 45", "1400") == CommandResult { exit_code: 1, stderr }
-    expect run_jam("1000 9.5 65 2500 45", "880")
+    expect run_jam("1000 9.5 65 45 batch=2500 sugar-limit=1400")
+      == CommandResult { exit_code: 1, stderr }
+    expect run_jam("1000 9.5 65 45 batch=2500 sugar-limit=880")
       == CommandResult { exit_code: 1, stderr: stderr.replace("2222", "1500") }
   })
 }
 
 test "max keeps within the sugar limit" with scenarios {
-  (start, largest, rest, sugar_limit, limit) = each(
-    ("2350 8.5 65", 4923, "45", "3000", "the sugar limit"),
-    ("2350 8.5 65", 4760, "45 340", "3000", "the sugar limit"),
+  (figures, largest, sugar_limit, limit) = each(
+    ("2350 8.5 65 45", 4923, "3000", "the sugar limit"),
+    ("2350 8.5 65 45 jar=340", 4760, "3000", "the sugar limit"),
     // A jar more would have too little fruit as well.
-    ("2350 8.5 65", 4500, "45 900", "3000", "the fruit minimum and the sugar limit"),
+    ("2350 8.5 65 45 jar=900", 4500, "3000", "the fruit minimum and the sugar limit"),
     // With no limit, this has no largest batch.
-    ("1000 9.5 100", 595, "0", "500", "the sugar limit"),
+    ("1000 9.5 100 0", 595, "500", "the sugar limit"),
   )
   with_tool(() => {
-    plain = run_jam("{start} {largest} {rest}").stdout
-    expect run_jam("{start} max {rest}", sugar_limit)
+    plain = run_jam("{figures} batch={largest}").stdout
+    expect run_jam("{figures} batch=max sugar-limit={sugar_limit}")
       == CommandResult { stdout: "{plain}Limited by         {limit}\n" }
   })
 }
@@ -316,7 +317,7 @@ test "max names both limits if two stop the next jar" with scenarios {
 
     """
   with_tool(() => {
-    expect run_jam("1000 9.5 65 max 45 454", "1106") == CommandResult { stdout }
+    expect run_jam("1000 9.5 65 45 batch=max jar=454 sugar-limit=1106") == CommandResult { stdout }
   })
 }
 
@@ -334,7 +335,7 @@ test "max names all three limits if each stops the next jar" with scenarios {
 
     """
   with_tool(() => {
-    expect run_jam("1000 9.5 65 max 40 454", "1500") == CommandResult { stdout }
+    expect run_jam("1000 9.5 65 40 batch=max jar=454 sugar-limit=1500") == CommandResult { stdout }
   })
 }
 
@@ -346,26 +347,27 @@ test "max is rejected if the sugar limit leaves no batch, or no whole jar" with 
   stderr = "jam: rejected: {verdict}; at 340 g, it would need 126 g of sugar, "
     + "and the limit is {sugar_limit} g; {ending} would work\n"
   with_tool(() => {
-    expect run_jam("1000 9.5 65 max 45 340", sugar_limit) == CommandResult { exit_code: 1, stderr }
+    expect run_jam("1000 9.5 65 45 batch=max jar=340 sugar-limit={sugar_limit}")
+      == CommandResult { exit_code: 1, stderr }
   })
 }
 
 test "a rejected max says why, at the smallest batch without negative sugar" with scenarios {
   (figures, sugar_limit, reason, ending) = each(
     (
-      "1000 9.5 65 max 45 340",
+      "1000 9.5 65 45 batch=max jar=340",
       "100",
       "no whole number of jars can be made; at 340 g, it would need 126 g of sugar",
       "whole-gram batches from 147 g to 300 g would work",
     ),
     (
-      "1000 9.5 65 max 45 100",
+      "1000 9.5 65 45 batch=max jar=100",
       "10",
       "no whole number of jars can be made; at 200 g, it would need 35 g of sugar",
       "whole-gram batches from 147 g to 162 g would work",
     ),
     (
-      "1000 9.5 65 max 45",
+      "1000 9.5 65 45 batch=max",
       "0",
       "there is no largest batch; at 147 g, it would need 1 g of sugar",
       "no whole-gram batch would work",
@@ -373,17 +375,17 @@ test "a rejected max says why, at the smallest batch without negative sugar" wit
   )
   stderr = "jam: rejected: {reason}, and the limit is {sugar_limit} g; {ending}\n"
   with_tool(() => {
-    expect run_jam(figures, sugar_limit) == CommandResult { exit_code: 1, stderr }
+    expect run_jam("{figures} sugar-limit={sugar_limit}") == CommandResult { exit_code: 1, stderr }
   })
 }
 
 test "if every batch needs negative sugar, max says so of one gram or one jar" with scenarios {
-  (jar, grams) = each(("", 1), ("340.0", 340))
+  (jar, grams) = each(("", 1), ("jar=340.0", 340))
   stderr = "jam: rejected: there is no largest batch; at {grams} g, it would need negative sugar "
     + "(-95.00 g): the fruit alone has more solids than a {grams} g batch at 0 Brix; "
     + "no whole-gram batch would work\n"
   with_tool(() => {
-    expect run_jam("1000 9.5 0 max 45 {jar}") == CommandResult { exit_code: 1, stderr }
+    expect run_jam("1000 9.5 0 45 batch=max {jar}") == CommandResult { exit_code: 1, stderr }
   })
 }
 
@@ -397,39 +399,52 @@ test "a bad sugar limit is named, and exits with 2" with scenarios {
     ("max", " has to be a number with no unit or comma, such as 50"),
   )
   with_tool(() => {
-    expect run_jam("1000 9.5 65 1500 45", sugar_limit)
+    expect run_jam("1000 9.5 65 45 batch=1500 sugar-limit={sugar_limit}")
       == CommandResult { exit_code: 2, stderr: "jam: --sugar-limit{message} (see --help)\n" }
   })
 }
 
 test "the ends of each range are allowed, and so is a minimum above 100" with scenarios {
-  figures =
-    each("100 0 0 50 0", "100 100 100 100 100", "1200 10 65 1000 120", "100000 0 50 10 1000000")
+  figures = each(
+    "100 0 0 0 batch=50",
+    "100 100 100 100 batch=100",
+    "1200 10 65 120 batch=1000",
+    "100000 0 50 1000000 batch=10",
+  )
   with_tool(() => { expect run_jam(figures).exit_code == 0 })
 }
 
 test "a bad or missing figure is named, and exits with 2" with scenarios {
   (figures, message) = each(
-    ("0 10 65 1500 45", "--fruit: has to be more than 0"),
-    ("1kg 10 65 1500 45", "--fruit has to be a number with no unit or comma, such as 50"),
-    ("1000 -0.1 65 1500 45", "--fruit-brix: has to be from 0 to 100"),
-    ("1000 100.01 65 1500 45", "--fruit-brix: has to be from 0 to 100"),
-    ("1000 100.000000000000000000001 65 1500 45", "--fruit-brix: has to be from 0 to 100"),
-    ("1000 10 -0.1 1500 45", "--target-brix: has to be from 0 to 100"),
-    ("1000 10 100.01 1500 45", "--target-brix: has to be from 0 to 100"),
-    ("1000 10 100.000000000000000000001 1500 45", "--target-brix: has to be from 0 to 100"),
-    ("1000 10 65 0 45", "--batch: has to be more than 0"),
-    ("1000 10 65 -1500 45", "--batch: has to be more than 0"),
-    ("1000 10 65 MAX 45", "--batch has to be a number, such as 1000 or 9.5, or max"),
-    ("max 10 65 1500 45", "--fruit has to be a number with no unit or comma, such as 50"),
-    ("1000 10 65 max 45 max", "--jar has to be a number with no unit or comma, such as 50"),
-    ("1000 10 65 1500 -1", "--min-fruit: can't be negative"),
-    ("1000 10 65 1500", "--min-fruit is needed"),
-    ("1000 10 65 1500 45 0", "--jar: has to be a whole number, 1 or more"),
-    ("1000 10 65 1500 45 -250", "--jar: has to be a whole number, 1 or more"),
-    ("1000 10 65 1500 45 0.5", "--jar: has to be a whole number, 1 or more"),
-    ("1000 10 65 1500 45 250.000000000000000000001", "--jar: has to be a whole number, 1 or more"),
-    ("1000 10 65 1500 45 250g", "--jar has to be a number with no unit or comma, such as 50"),
+    ("0 10 65 45 batch=1500", "--fruit: has to be more than 0"),
+    ("1kg 10 65 45 batch=1500", "--fruit has to be a number with no unit or comma, such as 50"),
+    ("1000 -0.1 65 45 batch=1500", "--fruit-brix: has to be from 0 to 100"),
+    ("1000 100.01 65 45 batch=1500", "--fruit-brix: has to be from 0 to 100"),
+    ("1000 100.000000000000000000001 65 45 batch=1500", "--fruit-brix: has to be from 0 to 100"),
+    ("1000 10 -0.1 45 batch=1500", "--target-brix: has to be from 0 to 100"),
+    ("1000 10 100.01 45 batch=1500", "--target-brix: has to be from 0 to 100"),
+    ("1000 10 100.000000000000000000001 45 batch=1500", "--target-brix: has to be from 0 to 100"),
+    ("1000 10 65 45 batch=0", "--batch: has to be more than 0"),
+    ("1000 10 65 45 batch=-1500", "--batch: has to be more than 0"),
+    ("1000 10 65 45 batch=MAX", "--batch has to be a number, such as 1000 or 9.5, or max"),
+    ("max 10 65 45 batch=1500", "--fruit has to be a number with no unit or comma, such as 50"),
+    (
+      "1000 10 65 45 batch=max jar=max",
+      "--jar has to be a number with no unit or comma, such as 50",
+    ),
+    ("1000 10 65 -1 batch=1500", "--min-fruit: can't be negative"),
+    ("1000 10 65 batch=1500", "--min-fruit is needed"),
+    ("1000 10 65 45 batch=1500 jar=0", "--jar: has to be a whole number, 1 or more"),
+    ("1000 10 65 45 batch=1500 jar=-250", "--jar: has to be a whole number, 1 or more"),
+    ("1000 10 65 45 batch=1500 jar=0.5", "--jar: has to be a whole number, 1 or more"),
+    (
+      "1000 10 65 45 batch=1500 jar=250.000000000000000000001",
+      "--jar: has to be a whole number, 1 or more",
+    ),
+    (
+      "1000 10 65 45 batch=1500 jar=250g",
+      "--jar has to be a number with no unit or comma, such as 50",
+    ),
   )
   with_tool(() => {
     expect run_jam(figures)
@@ -564,7 +579,7 @@ test "five figures are used however they're given, and any more are refused" (
   extras: List<Extra>,
 ) with scenarios {
   with_tool(() => {
-    expect run_command(command_line(styles, [])) == run_jam("1000 9.5 65 1500 45")
+    expect run_command(command_line(styles, [])) == run_jam("1000 9.5 65 45 batch=1500")
     for count in 1..=extras.size {
       answer = run_command(command_line(styles, extras[..count]))
       expect extras[..count].any(extra => answer == given_twice(extra.option.flag))
@@ -792,10 +807,10 @@ fn Sample.expected_for_max(self) -> CommandResult {
 }
 
 fn Sample.run(self, batch: Str) -> CommandResult {
-  start = "{typed(@fruit)} {typed(@fruit_brix)} {typed(@target_brix)}"
-  jar = @jar.map(grams => typed(1000 * grams)) else ""
-  sugar_limit = @sugar_limit.map(grams => typed(1000 * grams))
-  run_jam("{start} {batch} {typed(@min_fruit)} {jar}", sugar_limit)
+  start = "{typed(@fruit)} {typed(@fruit_brix)} {typed(@target_brix)} {typed(@min_fruit)}"
+  jar = @jar.map(grams => "jar={typed(1000 * grams)}") else ""
+  sugar_limit = @sugar_limit.map(grams => "sugar-limit={typed(1000 * grams)}") else ""
+  run_jam("{start} batch={batch} {jar} {sugar_limit}")
 }
 
 fn Sample.compare_with_model(self) {

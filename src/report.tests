@@ -1,14 +1,17 @@
-import ./helpers { request_for }
+import ./helpers { batch_in, request_in }
 
 fn answer(figures: Str) -> Text {
-  (request, batch) = request_for(figures)
-  jam = recipe.plan(request, batch) catch rejection { return rejection_text(rejection, request) }
+  request = request_in(figures)
+  jam = recipe.plan(request, batch_in(figures)) catch rejection {
+    return rejection_text(rejection, request)
+  }
+
   recipe_text(jam, request)
 }
 
 test "the Brix shown is the rounded recipe's" {
   // The exact sugar is 8.75 g. With 9 g, there are 10 g of solids in 15 g.
-  expect answer("10 10 65 15 45") == """
+  expect answer("10 10 65 45 batch=15") == """
     Fruit              10 g
     Sugar to add        9 g
     Water to boil off   4 g
@@ -21,12 +24,12 @@ test "the Brix shown is the rounded recipe's" {
 
 test "the fruit content shown is the rounded recipe's" {
   // As given, these would be 69.33 and 64.93 g per 100 g.
-  figures = each("10.4 10 65 15 45", "10 10 65 15.4 45")
+  figures = each("10.4 10 65 45 batch=15", "10 10 65 45 batch=15.4")
   expect answer(figures).ends_with("Fruit content      66.66 g per 100 g (minimum 45)")
 }
 
 test "the weights line up when the fruit has more digits than the batch" {
-  expect answer("1000 10 65 900 45") == """
+  expect answer("1000 10 65 45 batch=900") == """
     Fruit              1000 g
     Sugar to add        485 g
     Water to boil off   585 g
@@ -38,30 +41,31 @@ test "the weights line up when the fruit has more digits than the batch" {
 }
 
 test "the fruit content is shown on its true side of the minimum" {
-  expect answer("1000 10 80 3000 33.3333").ends_with("33.3333 g per 100 g (minimum 33.3333)")
-  expect answer("449.9999 10 65 1000 45")
+  expect answer("1000 10 80 33.3333 batch=3000").ends_with("33.3333 g per 100 g (minimum 33.3333)")
+  expect answer("449.9999 10 65 45 batch=1000")
     == "there would be too little fruit: 449.9999 g in a 1000 g batch is "
       + "44.99 g per 100 g, and the minimum is 45"
 }
 
 test "a tiny shortfall doesn't show as zero" {
-  expect answer("1000 13.00001 65 200 45")
+  expect answer("1000 13.00001 65 45 batch=200")
     == "it would need negative sugar (-0.01 g): "
       + "the fruit alone has more solids than a 200 g batch at 65 Brix"
-  expect answer("400 10 63.99999 1000 35")
+  expect answer("400 10 63.99999 35 batch=1000")
     == "it would need negative evaporation (-0.01 g): "
       + "the fruit and sugar together weigh less than the 1000 g batch"
 }
 
 test "a rejection says when rounding caused it" {
-  expect answer("450.4 10 65 1000 45.04")
+  expect answer("450.4 10 65 45.04 batch=1000")
     == "once rounded to whole grams, there would be too little fruit: "
       + "450 g in a 1000 g batch is 45.00 g per 100 g, and the minimum is 45.04"
-  expect answer("100.4 0 50 200.8 45")
+  expect answer("100.4 0 50 45 batch=200.8")
     == "once rounded to whole grams, it would need negative evaporation (-1.00 g): "
       + "the fruit and sugar together weigh less than the 201 g batch"
-  expect answer("0.3 10 65 0.4 45") == "once rounded to whole grams, the batch would weigh 0 g"
-  expect answer("1005 10 100 500 45")
+  expect answer("0.3 10 65 45 batch=0.4")
+    == "once rounded to whole grams, the batch would weigh 0 g"
+  expect answer("1005 10 100 45 batch=500")
     == "once rounded to whole grams, it would need 905 g of water boiled off, "
       + "which is more than the fruit holds"
 }
@@ -69,17 +73,18 @@ test "a rejection says when rounding caused it" {
 test "too much sugar quotes whole grams, and never blames rounding" {
   // The exact sugar is 1621.56 g.
   limit = each("1621", "1621.0", "01621.")
-  expect answer("1200 9.3 65 2666.4 45 {limit}")
+  expect answer("1200 9.3 65 45 batch=2666.4 sugar-limit={limit}")
     == "it would need 1622 g of sugar, and the limit is 1621 g"
 }
 
 test "a sugar limit of 0 is shown as 0, however it's written" {
-  expect answer("1000 9.5 65 1500 45 {each("0", ".00", "-0", "-0.0")}")
+  zero = each("0", ".00", "-0", "-0.0")
+  expect answer("1000 9.5 65 45 batch=1500 sugar-limit={zero}")
     == "it would need 880 g of sugar, and the limit is 0 g"
 }
 
 test "the largest batch says so if the sugar limit stops it" {
-  (request, _) = request_for("2350 8.5 65 1 45 3000")
+  request = request_in("2350 8.5 65 45 sugar-limit=3000")
   expect answer_text(sizing.plan(request, sizing.Amount.max, none), request, none) == """
     Fruit              2350 g
     Sugar to add       3000 g
