@@ -82,17 +82,3 @@ test "a sugar limit of 0 is shown as 0, however it's written" {
   expect answer("1000 9.5 65 45 batch=1500 sugar-limit={zero}")
     == "it would need 880 g of sugar, and the limit is 0 g"
 }
-
-test "the largest batch says so if the sugar limit stops it" {
-  request = request_in("2350 8.5 65 45 sugar-limit=3000")
-  expect answer_text(sizing.plan(request, sizing.Amount.max, none), request, none) == """
-    Fruit              2350 g
-    Sugar to add       3000 g
-    Water to boil off   427 g
-    Finished batch     4923 g
-
-    Actual Brix        65.00 (target 65)
-    Fruit content      47.73 g per 100 g (minimum 45)
-    Limited by         the sugar limit
-    """
-}

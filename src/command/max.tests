@@ -56,6 +56,23 @@ test "max prints what its number would, and the limits that the next batch break
   })
 }
 
+test "max says so if the sugar limit stops it" with scenarios {
+  stdout = """
+    Fruit              2350 g
+    Sugar to add       3000 g
+    Water to boil off   427 g
+    Finished batch     4923 g
+
+    Actual Brix        65.00 (target 65)
+    Fruit content      47.73 g per 100 g (minimum 45)
+    Limited by         the sugar limit
+
+    """
+  with_tool(() => {
+    expect run_jam("2350 8.5 65 45 batch=max sugar-limit=3000") == CommandResult { stdout }
+  })
+}
+
 test "max keeps within the sugar limit" with scenarios {
   (figures, largest, sugar_limit, limit) = each(
     ("2350 8.5 65 45", 4923, "3000", "the sugar limit"),
@@ -152,19 +169,6 @@ test "max is rejected if no batch that works is a whole number of jars" with sce
   })
 }
 
-test "max is rejected if the sugar limit leaves no batch, or no whole jar" with scenarios {
-  (sugar_limit, verdict, ending) = each(
-    ("0", "there is no largest batch", "no whole-gram batch"),
-    ("100", "no whole number of jars can be made", "whole-gram batches from 147 g to 300 g"),
-  )
-  stderr = "jam: rejected: {verdict}; at 340 g, it would need 126 g of sugar, "
-    + "and the limit is {sugar_limit} g; {ending} would work\n"
-  with_tool(() => {
-    expect run_jam("1000 9.5 65 45 batch=max jar=340 sugar-limit={sugar_limit}")
-      == CommandResult { exit_code: 1, stderr }
-  })
-}
-
 test "a rejected max says why, at the smallest batch without negative sugar" with scenarios {
   (figures, sugar_limit, reason, ending) = each(
     (
@@ -183,6 +187,12 @@ test "a rejected max says why, at the smallest batch without negative sugar" wit
       "1000 9.5 65 45 batch=max",
       "0",
       "there is no largest batch; at 147 g, it would need 1 g of sugar",
+      "no whole-gram batch would work",
+    ),
+    (
+      "1000 9.5 65 45 batch=max jar=340",
+      "0",
+      "there is no largest batch; at 340 g, it would need 126 g of sugar",
       "no whole-gram batch would work",
     ),
   )

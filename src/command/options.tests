@@ -87,28 +87,25 @@ fn given_twice(option: Str) -> CommandResult {
 }
 
 test "a repeated option is named, and exits with 2" with scenarios {
-  (option, start) = each(
-    ("--fruit", "--fruit 500 --fruit-brix 8 --fruit 700 --fruit-brix 12 --batch 1500"),
-    ("--fruit", "--fruit abc --fruit 700 --fruit-brix 12 --batch 1500"),
-    ("--batch", "--batch=1500 --fruit 1000 --fruit-brix 9.5 --batch 1500"),
-    ("--min-fruit", "--min-fruit 35 --fruit 400 --fruit-brix 10 --batch 1000"),
-    ("--batch", "--batch max --fruit 1000 --fruit-brix 9.5 --batch max"),
-    ("--jar", "--jar 340 --fruit 1000 --fruit-brix 9.5 --batch 1500 --jar=340"),
+  rest = "--target-brix 65 --min-fruit 45"
+  (option, options) = each(
+    ("--fruit", "--fruit 500 --fruit-brix 8 --fruit 700 --fruit-brix 12 --batch 1500 {rest}"),
+    ("--fruit", "--fruit abc --fruit 700 --fruit-brix 12 --batch 1500 {rest}"),
+    ("--batch", "--batch=1500 --fruit 1000 --fruit-brix 9.5 --batch 1500 {rest}"),
+    ("--min-fruit", "--min-fruit 35 --fruit 400 --fruit-brix 10 --batch 1000 {rest}"),
+    // The second minimum would let a jam through that the first forbids.
+    (
+      "--min-fruit",
+      "--min-fruit 45 --fruit 400 --fruit-brix 10 --target-brix 65 --batch 1000 --min-fruit 35",
+    ),
+    ("--batch", "--batch max --fruit 1000 --fruit-brix 9.5 --batch max {rest}"),
+    ("--jar", "--jar 340 --fruit 1000 --fruit-brix 9.5 --batch 1500 --jar=340 {rest}"),
     (
       "--sugar-limit",
-      "--sugar-limit 3000 --fruit 1000 --fruit-brix 9.5 --batch 1500 --sugar-limit 3000",
+      "--sugar-limit 3000 --fruit 1000 --fruit-brix 9.5 --batch 1500 --sugar-limit 3000 {rest}",
     ),
   )
-  with_tool(() => {
-    expect run_command("{start} --target-brix 65 --min-fruit 45") == given_twice(option)
-  })
-}
-
-test "a second minimum can't let a jam through that the first forbids" with scenarios {
-  options = "--min-fruit 45 --fruit 400 --fruit-brix 10 --target-brix 65 --batch 1000"
-  with_tool(() => {
-    expect run_command("{options} --min-fruit 35") == given_twice("--min-fruit")
-  })
+  with_tool(() => { expect run_command(options) == given_twice(option) })
 }
 
 test "of a repeat and a request for help, the first is answered" with scenarios {
