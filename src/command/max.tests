@@ -73,6 +73,24 @@ test "max says so if the sugar limit stops it" with scenarios {
   })
 }
 
+test "with a jar, the sugar limit can stop the next jar" with scenarios {
+  stdout = """
+    Fruit              2350 g
+    Sugar to add       2894 g
+    Water to boil off   484 g
+    Finished batch     4760 g
+
+    Actual Brix        64.99 (target 65)
+    Fruit content      49.36 g per 100 g (minimum 45)
+    Jars               14 of 340 g, and 0 g over
+    Limited by         the sugar limit
+
+    """
+  with_tool(() => {
+    expect run_jam("2350 8.5 65 45 batch=max jar=340 sugar-limit=3000") == CommandResult { stdout }
+  })
+}
+
 test "max keeps within the sugar limit" with scenarios {
   (figures, largest, sugar_limit, limit) = each(
     ("2350 8.5 65 45", 4923, "3000", "the sugar limit"),
@@ -107,6 +125,24 @@ test "max names both limits if two stop the next jar" with scenarios {
   })
 }
 
+test "max names the water and the sugar limit without the fruit minimum" with scenarios {
+  stdout = """
+    Fruit              1000 g
+    Sugar to add       1530 g
+    Water to boil off    30 g
+    Finished batch     2500 g
+
+    Actual Brix        65.00 (target 65)
+    Fruit content      40.00 g per 100 g (minimum 30)
+    Jars               5 of 500 g, and 0 g over
+    Limited by         the water in the fruit and the sugar limit
+
+    """
+  with_tool(() => {
+    expect run_jam("1000 9.5 65 30 batch=max jar=500 sugar-limit=1600") == CommandResult { stdout }
+  })
+}
+
 test "max names all three limits if each stops the next jar" with scenarios {
   stdout = """
     Fruit              1000 g
@@ -122,6 +158,25 @@ test "max names all three limits if each stops the next jar" with scenarios {
     """
   with_tool(() => {
     expect run_jam("1000 9.5 65 40 batch=max jar=454 sugar-limit=1500") == CommandResult { stdout }
+  })
+}
+
+test "the warning comes after the jars and the limits" with scenarios {
+  stdout = """
+    Fruit              4 g
+    Sugar to add       5 g
+    Water to boil off  1 g
+    Finished batch     8 g
+
+    Actual Brix        68.10 (target 66)
+    Fruit content      50.00 g per 100 g (minimum 50)
+    Jars               4 of 2 g, and 0 g over
+    Limited by         the fruit minimum
+    Warning            more than 1 Brix off target; are your weights in grams?
+
+    """
+  with_tool(() => {
+    expect run_jam("4.2 11.2 66 50 batch=max jar=2") == CommandResult { stdout }
   })
 }
 
@@ -199,6 +254,14 @@ test "a rejected max says why, at the smallest batch without negative sugar" wit
   stderr = "jam: rejected: {reason}, and the limit is {sugar_limit} g; {ending}\n"
   with_tool(() => {
     expect run_jam("{figures} sugar-limit={sugar_limit}") == CommandResult { exit_code: 1, stderr }
+  })
+}
+
+test "a rejected max says so if rounding is to blame" with scenarios {
+  stderr = "jam: rejected: there is no largest batch; at 1 g, once rounded to whole grams, "
+    + "there would be no fruit; no whole-gram batch would work\n"
+  with_tool(() => {
+    expect run_jam("0.4 10 99 0 batch=max") == CommandResult { exit_code: 1, stderr }
   })
 }
 

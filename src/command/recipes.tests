@@ -19,8 +19,18 @@ test "a recipe goes to standard output" with scenarios {
 }
 
 test "a batch with a fraction may be shown as a whole gram that's rejected" with scenarios {
+  stdout = """
+    Fruit              1000 g
+    Sugar to add          0 g
+    Water to boil off   854 g
+    Finished batch      146 g
+
+    Actual Brix        65.07 (target 65)
+    Fruit content      684.93 g per 100 g (minimum 45)
+
+    """
   with_tool(() => {
-    expect run_jam("1000 9.5 65 45 batch=146.2").stdout.contains("Finished batch      146 g")
+    expect run_jam("1000 9.5 65 45 batch=146.2") == CommandResult { stdout }
     expect run_jam("1000 9.5 65 45 batch=146").stderr.contains("negative sugar (-0.10 g)")
   })
 }
@@ -38,6 +48,23 @@ test "the jars are those of the batch that's shown, and change nothing else" wit
     expect plain.contains("Finished batch     1500 g")
     expect run_jam("1000 9.5 65 45 batch={batch} jar={jar}")
       == CommandResult { stdout: "{plain}Jars               {jars}\n" }
+  })
+}
+
+test "a batch may fill no jar, and meet a minimum above 100 to its last place" with scenarios {
+  stdout = """
+    Fruit              1000 g
+    Sugar to add        485 g
+    Water to boil off   585 g
+    Finished batch      900 g
+
+    Actual Brix        65.00 (target 65)
+    Fruit content      111.111 g per 100 g (minimum 111.111)
+    Jars               0 of 1000 g, and 900 g over
+
+    """
+  with_tool(() => {
+    expect run_jam("1000 10 65 111.111 batch=900 jar=1000") == CommandResult { stdout }
   })
 }
 

@@ -11,6 +11,20 @@ test "a rejection prints only its reason, and exits with 1" with scenarios {
   })
 }
 
+test "a recipe is rejected if rounding boils it dry, or empties its batch" with scenarios {
+  (figures, reason) = each(
+    (
+      "1005 10 100 45 batch=500",
+      "it would need 905 g of water boiled off, which is more than the fruit holds",
+    ),
+    ("0.3 10 65 45 batch=0.4", "the batch would weigh 0 g"),
+  )
+  stderr = "jam: rejected: once rounded to whole grams, {reason}; no whole-gram batch would work\n"
+  with_tool(() => {
+    expect run_jam(figures) == CommandResult { exit_code: 1, stderr }
+  })
+}
+
 test "fruit that rounds to 0 g is rejected, even with no minimum" with scenarios {
   fruit = each("0.4", "0.499999999999999999999", "0.2")
   stderr = "jam: rejected: once rounded to whole grams, there would be no fruit; "
