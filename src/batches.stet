@@ -1,8 +1,8 @@
 // Finds all the whole-gram batches that get a recipe. There can be far too many to try, but each of
-// recipe.plan's checks is a single limit on the batch's weight, so they form one unbroken range.
+// recipe.plan's checks is a single bound on the batch's weight, so they form one unbroken range.
 import big
 import ./fraction { integer, value }
-import ./limits { Whole, share, works }
+import ./conditions { Whole, share, works }
 import ./number { Number }
 import ./recipe { Request, Weight }
 
@@ -98,7 +98,7 @@ fn Range.passing(take self, check: Check) -> Range? {
 // The smallest whole-gram batch whose exact sugar isn't negative, if there is one.
 pub fn smallest_to_hold_solids(request: Request) -> big.Integer? {
   claim every batch: Whole {
-    limits.holds_solids(request, batch.grams)
+    conditions.holds_solids(request, batch.grams)
       == (result is some(least) and least.value() <= batch.grams)
   }
 
@@ -117,13 +117,13 @@ pub fn working(request: Request) -> Range? {
   claim if result is some(range) { range.has(range.smallest.value()) }
 
   fruit = recipe.nearest_gram(request.fruit)
-  prove fruit.top() == limits.rounded_fruit(request)
+  prove fruit.top() == conditions.rounded_fruit(request)
   if not fruit.is_positive() { return none }
 
   solids = request.fruit_brix.percent_of(request.fruit)
   water_percent = Number(100).minus(request.target_brix)
   prove every batch: Whole {
-    share(value(water_percent), batch.grams) == limits.jam_water(request, batch.grams)
+    share(value(water_percent), batch.grams) == conditions.jam_water(request, batch.grams)
   }
 
   var range = Range { smallest: big.Integer.from_int(1), largest: none }
@@ -146,16 +146,17 @@ pub fn working(request: Request) -> Range? {
     share(value(request.fruit_brix), fruit.top()),
     whole_solids.top(),
   )
-  prove value(solids) == limits.fruit_solids(request)
-  dry_limit = whole_solids.minus(solids).minus(half_gram)
-  prove value(dry_limit) == limits.dry_limit(request)
-  range = try range.passing(more_than(water_percent, dry_limit))
+  prove value(solids) == conditions.fruit_solids(request)
+  water_that_boils_dry = whole_solids.minus(solids).minus(half_gram)
+  prove value(water_that_boils_dry) == conditions.jam_water_that_boils_dry(request)
+  range = try range.passing(more_than(water_percent, water_that_boils_dry))
 
   // The sugar rounds to more than its limit once it's half a gram over.
   sugar_limit = request.sugar_limit else return range
-  solids_limit = solids.plus(sugar_limit).plus(half_gram)
-  prove value(solids_limit) == limits.solids_limit(request, value(sugar_limit))
-  range.passing(less_than(request.target_brix, solids_limit))
+  solids_with_too_much_sugar = solids.plus(sugar_limit).plus(half_gram)
+  prove value(solids_with_too_much_sugar)
+    == conditions.jam_solids_with_too_much_sugar(request, value(sugar_limit))
+  range.passing(less_than(request.target_brix, solids_with_too_much_sugar))
 }
 
 // Every whole-gram batch that's offered gets a recipe, and no other does.

@@ -81,11 +81,11 @@ pub proof fn equals_are_as_near(a: Fraction, b: Fraction, whole: Int, halves: In
   claim b.is_near(whole, halves)
 }
 
-// Rounding down can't cross a limit that lies on one of its steps.
-pub proof fn floor_keeps_side(shown: Fraction, exact: Fraction, limit: Fraction, scale: Int) {
-  require exact.bottom > 0, limit.bottom > 0, scale > 0, shown.bottom == limit.bottom * scale
+// Rounding down can't cross a bound that lies on one of its steps.
+pub proof fn floor_keeps_side(shown: Fraction, exact: Fraction, bound: Fraction, scale: Int) {
+  require exact.bottom > 0, bound.bottom > 0, scale > 0, shown.bottom == bound.bottom * scale
   require shown.is_rounded_from(exact, :floor)
-  claim shown.is_below(limit) == exact.is_below(limit)
+  claim shown.is_below(bound) == exact.is_below(bound)
 }
 
 pub proof fn ceiling_is_unique(exact: Fraction, whole: Int) {

@@ -57,7 +57,7 @@ fn main() -> u8 {
     }
   }
 
-  claim before report.refusal_text(worded, planned) {
+  claim before report.rejection_text(worded, planned) {
     any sizing.plan(asked, _, _) failed answer { asked == planned and answer == worded }
   }
 
@@ -85,7 +85,7 @@ fn main() -> u8 {
   // A rejection's wording is reported whole, and just once.
   claim io.report.calls.size == if sizing.plan failed _ { 1 } else { 0 }
   claim before io.report(_, line) {
-    any report.refusal_text(_, _) returned reason {
+    any report.rejection_text(_, _) returned reason {
       line == "jam: rejected: {system.unquoted_line(reason)}"
     }
   }
@@ -98,8 +98,8 @@ fn main() -> u8 {
   Options { fruit, fruit_brix, target_brix, batch, min_fruit, jar, sugar_limit } = take options
   request = Request { fruit, fruit_brix, target_brix, min_fruit, sugar_limit }
 
-  plan = sizing.plan(request, batch, jar) catch refusal {
-    reason = report.refusal_text(refusal, request)
+  plan = sizing.plan(request, batch, jar) catch rejection {
+    reason = report.rejection_text(rejection, request)
     return io.report(rejected_code, "jam: rejected: {system.unquoted_line(reason)}")
   }
 

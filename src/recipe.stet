@@ -1,7 +1,7 @@
 // Works out a batch of jam, or why it can't be made. All weights are in grams.
 import big
 import ./fraction { Fraction, value }
-import ./limits
+import ./conditions
 import ./number { Number }
 
 pub type Weight = Number where it.is_positive(), "has to be more than 0"
@@ -49,8 +49,8 @@ pub type Fault =
 
 pub type Stage = exact | rounded
 
-// `recipe` is the one that has the fault.
-pub data Rejection { fault: Fault, stage: Stage, recipe: Recipe }
+// The exact or the rounded recipe for one batch, with the fault that rules it out.
+pub data FaultyRecipe { fault: Fault, stage: Stage, recipe: Recipe }
 
 // Sugar is all solids, and boiling removes none.
 pub spec fn solids_in(recipe: Recipe, request: Request) -> Fraction {
@@ -140,7 +140,7 @@ pub fn exact_recipe(request: Request, batch: Weight) -> Recipe {
   claim result.fruit == request.fruit and result.batch == batch
   claim solids_in(result, request).equals(value(request.target_brix).percent_of(value(batch)))
   claim adds_up(result)
-  claim if batch.places == 0 { limits.is_exact(result, request, batch.top()) }
+  claim if batch.places == 0 { conditions.is_exact(result, request, batch.top()) }
 
   solids_wanted = request.target_brix.percent_of(batch)
   fruit_solids = request.fruit_brix.percent_of(request.fruit)
@@ -212,23 +212,23 @@ fn Recipe.fault(self, request: Request) -> Fault? {
 }
 
 // Returns the recipe in whole grams.
-pub fn plan(request: Request, batch: Weight) -> Recipe fails Rejection {
+pub fn plan(request: Request, batch: Weight) -> Recipe fails FaultyRecipe {
   // A target is rejected just when the exact recipe isn't possible or the rounded one has a fault.
   spec ideal = exact_recipe(request, batch)
   claim succeeds == (is_possible(ideal, request) and is_faultless(ideal.rounded(), request))
 
   // The reason is the exact recipe's first fault, or if it's possible, the rounded recipe's.
-  claim if fails Rejection { fault, stage, recipe } {
+  claim if fails FaultyRecipe { fault, stage, recipe } {
     is_first_fault(recipe, request, fault)
       and (stage is :rounded) == is_possible(ideal, request)
       and recipe == if stage is :exact { ideal } else { ideal.rounded() }
   }
 
-  // A batch of whole grams works just when it's within the limits, and one that's only too large is
-  // rejected for one of three reasons.
-  claim if batch.places == 0 { succeeds == limits.works(request, batch.top()) }
-  claim if fails Rejection { fault, .. } and batch.places == 0 {
-    if limits.rounded_fruit(request) >= 1 and limits.is_large_enough(request, batch.top()) {
+  // A batch of whole grams works just when it meets the conditions, and one that's only too large
+  // is rejected for one of three reasons.
+  claim if batch.places == 0 { succeeds == conditions.works(request, batch.top()) }
+  claim if fails FaultyRecipe { fault, .. } and batch.places == 0 {
+    if conditions.rounded_fruit(request) >= 1 and conditions.is_large_enough(request, batch.top()) {
       fault is :too_little_fruit | :negative_water | :too_much_sugar
     }
   }
@@ -259,15 +259,15 @@ pub fn plan(request: Request, batch: Weight) -> Recipe fails Rejection {
   }
 
   exact = exact_recipe(request, batch)
-  proof if batch.places == 0 { limits.exact_faults(exact, request, batch.top()) }
+  proof if batch.places == 0 { conditions.exact_faults(exact, request, batch.top()) }
   if exact.fault(request) is some(fault) and fault is not :too_much_sugar {
-    fail Rejection { fault, stage: :exact, recipe: exact }
+    fail FaultyRecipe { fault, stage: :exact, recipe: exact }
   }
 
   rounded = exact.rounded()
-  proof if batch.places == 0 { limits.rounded_faults(rounded, request, batch.top()) }
+  proof if batch.places == 0 { conditions.rounded_faults(rounded, request, batch.top()) }
   if rounded.fault(request) is some(fault) {
-    fail Rejection { fault, stage: :rounded, recipe: rounded }
+    fail FaultyRecipe { fault, stage: :rounded, recipe: rounded }
   }
 
   proof water_stays_close(exact, rounded)

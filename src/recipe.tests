@@ -12,7 +12,7 @@ test "the exact recipe keeps every decimal place" {
   expect exact.water.text().without_trailing_zeros() == "380.1025"
 }
 
-test "each limit may be met, but not passed by a hair" {
+test "each bound may be met, but not passed by a hair" {
   expect exact_fault("450 10 65 45 batch=1000") is none
   expect exact_fault("450 10 65 45.000000000000000000001 batch=1000") == :too_little_fruit
   expect exact_fault("1000 13 65 45 batch=200") is none
@@ -45,19 +45,19 @@ test "the sugar comes from the weights as given, and not from their rounding" {
 }
 
 test "rounding doesn't excuse a fault in the exact recipe" {
-  expect planned("449.9 10 65 45 batch=1000") fails Rejection {
+  expect planned("449.9 10 65 45 batch=1000") fails FaultyRecipe {
     fault: :too_little_fruit,
     stage: :exact,
     ..,
   }
 
-  expect planned("1000 13.01 65 45 batch=200") fails Rejection {
+  expect planned("1000 13.01 65 45 batch=200") fails FaultyRecipe {
     fault: :negative_sugar,
     stage: :exact,
     ..,
   }
 
-  expect planned("400 10 63.99 35 batch=1000") fails Rejection {
+  expect planned("400 10 63.99 35 batch=1000") fails FaultyRecipe {
     fault: :negative_water,
     stage: :exact,
     ..,
@@ -65,25 +65,25 @@ test "rounding doesn't excuse a fault in the exact recipe" {
 }
 
 test "a fault that only rounding causes is caught" {
-  expect planned("450.4 10 65 45.04 batch=1000") fails Rejection {
+  expect planned("450.4 10 65 45.04 batch=1000") fails FaultyRecipe {
     fault: :too_little_fruit,
     stage: :rounded,
     ..,
   }
 
-  expect planned("100.4 0 50 45 batch=200.8") fails Rejection {
+  expect planned("100.4 0 50 45 batch=200.8") fails FaultyRecipe {
     fault: :negative_water,
     stage: :rounded,
     ..,
   }
 
-  expect planned("0.3 10 65 45 batch=0.4") fails Rejection {
+  expect planned("0.3 10 65 45 batch=0.4") fails FaultyRecipe {
     fault: :empty_batch,
     stage: :rounded,
     ..,
   }
 
-  expect planned("1005 10 100 45 batch=500") fails Rejection {
+  expect planned("1005 10 100 45 batch=500") fails FaultyRecipe {
     fault: :boiled_dry,
     stage: :rounded,
     ..,
@@ -91,8 +91,8 @@ test "a fault that only rounding causes is caught" {
 }
 
 fn reason_for(figures: Str) -> (Stage, Fault)? {
-  _ = plan(request_in(figures), batch_in(figures)) catch rejection {
-    return (rejection.stage, rejection.fault)
+  _ = plan(request_in(figures), batch_in(figures)) catch faulty {
+    return (faulty.stage, faulty.fault)
   }
 
   none

@@ -5,8 +5,8 @@ import ./fraction { value }
 import ./jars { Jar }
 import ./number { Number }
 import ./numeral
-import ./recipe { Fault, Recipe, Rejection, Request, has_fault, is_cookable, is_first_fault }
-import ./sizing { Limit, Plan, Refusal }
+import ./recipe { Fault, FaultyRecipe, Recipe, Request, has_fault, is_cookable, is_first_fault }
+import ./sizing { LimitingFactor, Plan, Rejection }
 
 // This is rounded down, to at least as many places as the minimum has, so that it looks below the
 // minimum only when it really is.
@@ -113,29 +113,29 @@ fn jars_line(jam: Recipe, jar: Jar?) -> Text {
   "\nJars               {filling.count} of {filling.size} g, and {filling.over} g over"
 }
 
-fn limit_name(limit: Limit) -> Str {
-  claim (result == "the fruit minimum") == (limit is :fruit_minimum)
-  claim (result == "the water in the fruit") == (limit is :water_in_fruit)
-  claim (result == "the sugar limit") == (limit is :sugar_limit)
+fn factor_name(factor: LimitingFactor) -> Str {
+  claim (result == "the fruit minimum") == (factor is :fruit_minimum)
+  claim (result == "the water in the fruit") == (factor is :water_supply)
+  claim (result == "the sugar limit") == (factor is :sugar_limit)
 
-  match limit {
+  match factor {
     :fruit_minimum => "the fruit minimum"
-    :water_in_fruit => "the water in the fruit"
+    :water_supply => "the water in the fruit"
     :sugar_limit => "the sugar limit"
   }
 }
 
-fn limit_line(limits: [Limit]) -> Text {
-  proved require limits.size <= 3
-  claim result.is_empty() == limits.is_empty()
-  claim every limit: Limit { result.contains(limit_name(limit)) == limits.has(limit) }
+fn limited_by_line(factors: [LimitingFactor]) -> Text {
+  proved require factors.size <= 3
+  claim result.is_empty() == factors.is_empty()
+  claim every factor: LimitingFactor { result.contains(factor_name(factor)) == factors.has(factor) }
 
-  names: Text = match limits {
+  names: Text = match factors {
     [] => return ""
-    [a] => limit_name(a)
-    [a, b] => "{limit_name(a)} and {limit_name(b)}"
-    [a, b, c] => "{limit_name(a)}, {limit_name(b)} and {limit_name(c)}"
-    else => panic("there are only three limits")
+    [a] => factor_name(a)
+    [a, b] => "{factor_name(a)} and {factor_name(b)}"
+    [a, b, c] => "{factor_name(a)}, {factor_name(b)} and {factor_name(c)}"
+    else => panic("there are only three factors")
   }
 
   "\nLimited by         {names}"
@@ -165,11 +165,12 @@ pub fn answer_text(plan: Plan, request: Request, jar: Jar?) -> Text {
   claim result
     == recipe_text(plan.recipe, request)
       + jars_line(plan.recipe, jar)
-      + limit_line(plan.limited_by)
+      + limited_by_line(plan.limited_by)
       + warning_line(plan.recipe, request)
 
-  lines =
-    recipe_text(plan.recipe, request) + jars_line(plan.recipe, jar) + limit_line(plan.limited_by)
+  lines = recipe_text(plan.recipe, request)
+    + jars_line(plan.recipe, jar)
+    + limited_by_line(plan.limited_by)
   prove not lines.ends_with("?")
   lines + warning_line(plan.recipe, request)
 }
@@ -212,29 +213,29 @@ fn fault_text(fault: Fault, jam: Recipe, request: Request) -> Text {
   }
 }
 
-fn rejection_text(rejection: Rejection, request: Request) -> Text {
-  proved require is_first_fault(rejection.recipe, request, rejection.fault)
+fn reason_text(faulty: FaultyRecipe, request: Request) -> Text {
+  proved require is_first_fault(faulty.recipe, request, faulty.fault)
 
   // The fault's words are given whole, and follow a mention of rounding just when it's to blame.
-  spec words = fault_text(rejection.fault, rejection.recipe, request)
-  claim if rejection.stage is :exact or rejection.fault is :too_much_sugar {
+  spec words = fault_text(faulty.fault, faulty.recipe, request)
+  claim if faulty.stage is :exact or faulty.fault is :too_much_sugar {
     result == words
   } else {
     result.starts_with("once rounded") and result.ends_with(words)
   }
 
-  reason = fault_text(rejection.fault, rejection.recipe, request)
-  if rejection.stage is :exact or rejection.fault is :too_much_sugar { return reason }
+  reason = fault_text(faulty.fault, faulty.recipe, request)
+  if faulty.stage is :exact or faulty.fault is :too_much_sugar { return reason }
   "once rounded to whole grams, {reason}"
 }
 
-fn trial_text(rejection: Rejection, request: Request) -> Text {
-  proved require is_first_fault(rejection.recipe, request, rejection.fault)
+fn trial_text(faulty: FaultyRecipe, request: Request) -> Text {
+  proved require is_first_fault(faulty.recipe, request, faulty.fault)
 
   // It quotes the batch that was rejected, and then that batch's own reason, word for word.
-  claim result == "at {rejection.recipe.batch} g, " + rejection_text(rejection, request)
+  claim result == "at {faulty.recipe.batch} g, " + reason_text(faulty, request)
 
-  "at {rejection.recipe.batch} g, {rejection_text(rejection, request)}"
+  "at {faulty.recipe.batch} g, {reason_text(faulty, request)}"
 }
 
 fn ending_text(working: Range?) -> Text {
@@ -257,12 +258,12 @@ fn ending_text(working: Range?) -> Text {
 }
 
 // All that's reported for a rejection: its reason, and then the batches that would work.
-pub fn refusal_text(refusal: Refusal, request: Request) -> Text {
-  proved require sizing.gives_first_fault(refusal, request)
+pub fn rejection_text(rejection: Rejection, request: Request) -> Text {
+  proved require sizing.gives_first_fault(rejection, request)
 
   spec ending = ending_text(batches.working(request))
-  claim match refusal {
-    :faulty(rejection) => result == "{rejection_text(rejection, request)}; {ending}"
+  claim match rejection {
+    :given_batch(faulty) => result == "{reason_text(faulty, request)}; {ending}"
     :no_upper_end => result == "there is no largest batch; {ending}"
     :no_batch(trial) =>
       result == "there is no largest batch; {trial_text(trial, request)}; {ending}"
@@ -270,8 +271,8 @@ pub fn refusal_text(refusal: Refusal, request: Request) -> Text {
       result == "no whole number of jars can be made; {trial_text(trial, request)}; {ending}"
   }
 
-  reason = match refusal {
-    :faulty(rejection) => rejection_text(rejection, request)
+  reason = match rejection {
+    :given_batch(faulty) => reason_text(faulty, request)
     :no_upper_end => "there is no largest batch"
     :no_batch(trial) => "there is no largest batch; {trial_text(trial, request)}"
     :no_whole_jars(trial) => "no whole number of jars can be made; {trial_text(trial, request)}"

@@ -2,9 +2,7 @@ import ./helpers { batch_in, request_in }
 
 fn answer(figures: Str) -> Text {
   request = request_in(figures)
-  jam = recipe.plan(request, batch_in(figures)) catch rejection {
-    return rejection_text(rejection, request)
-  }
+  jam = recipe.plan(request, batch_in(figures)) catch faulty { return reason_text(faulty, request) }
 
   recipe_text(jam, request)
 }

@@ -2,10 +2,10 @@
 import big
 import ./batches { Range }
 import ./jars { Jar }
-import ./limits { Whole, holds_solids, works }
+import ./conditions { Whole, holds_solids, works }
 import ./number { Number }
 import ./numeral
-import ./recipe { Recipe, Rejection, Request }
+import ./recipe { FaultyRecipe, Recipe, Request }
 
 pub type Amount = max | grams(Number)
 
@@ -37,19 +37,23 @@ pub proof fn range_is_as_stated(figure: Number) {
   claim (Batch.of(Amount.grams(figure)) is not none) == (figure.top() > 0)
 }
 
-// What stops the largest batch from being any larger, in the order that they're named.
-pub type Limit = fruit_minimum | water_in_fruit | sugar_limit
+// What stops the largest batch from being any larger, in the order that "Limited by" names them.
+pub type LimitingFactor = fruit_minimum | water_supply | sugar_limit
 
 // Only the largest batch is limited by anything.
-pub data Plan { recipe: Recipe, limited_by: List<Limit> }
+pub data Plan { recipe: Recipe, limited_by: List<LimitingFactor> }
 
-// `faulty` is for a batch that's given as a number, and the rest are for `max`. Their Rejection is
-// that of the trial batch.
-pub type Refusal = faulty(Rejection) | no_upper_end | no_batch(Rejection) | no_whole_jars(Rejection)
+// Why a target gets no recipe, and exit code 1. `given_batch` is for a batch that's given as a
+// number. The rest are for `max`, and their FaultyRecipe is that of the trial batch.
+pub type Rejection =
+  | given_batch(FaultyRecipe)
+  | no_upper_end
+  | no_batch(FaultyRecipe)
+  | no_whole_jars(FaultyRecipe)
 
-pub spec fn gives_first_fault(refusal: Refusal, request: Request) -> Bool {
-  if refusal is :faulty(rejection) | :no_batch(rejection) | :no_whole_jars(rejection) {
-    recipe.is_first_fault(rejection.recipe, request, rejection.fault)
+pub spec fn gives_first_fault(rejection: Rejection, request: Request) -> Bool {
+  if rejection is :given_batch(faulty) | :no_batch(faulty) | :no_whole_jars(faulty) {
+    recipe.is_first_fault(faulty.recipe, request, faulty.fault)
   }
 }
 
@@ -64,11 +68,11 @@ pub spec fn is_candidate(request: Request, jar: Jar?, grams: Int) -> Bool {
   works(request, grams) and grams % step(jar) == 0
 }
 
-pub spec fn stops(limit: Limit, request: Request, grams: Int) -> Bool {
-  match limit {
-    :fruit_minimum => not limits.has_enough_fruit(request, grams)
-    :water_in_fruit => not limits.has_enough_water(request, grams)
-    :sugar_limit => not limits.is_within_sugar_limit(request, grams)
+pub spec fn stops(factor: LimitingFactor, request: Request, grams: Int) -> Bool {
+  match factor {
+    :fruit_minimum => not conditions.has_enough_fruit(request, grams)
+    :water_supply => not conditions.has_enough_water(request, grams)
+    :sugar_limit => not conditions.is_within_sugar_limit(request, grams)
   }
 }
 
@@ -80,18 +84,18 @@ pub spec fn has_largest(request: Request) -> Bool {
   }
 }
 
-fn limits_broken_by(request: Request, grams: big.Integer) -> List<Limit> {
-  proved require limits.is_large_enough(request, grams.value())
-  claim result == Limit.all.filter(limit => stops(limit, request, grams.value()))
+fn factors_stopping(request: Request, grams: big.Integer) -> List<LimitingFactor> {
+  proved require conditions.is_large_enough(request, grams.value())
+  claim result == LimitingFactor.all.filter(factor => stops(factor, request, grams.value()))
 
   exact = recipe.exact_recipe(request, Number.whole(grams))
   rounded = exact.rounded()
-  proof limits.exact_faults(exact, request, grams.value())
-  proof limits.rounded_faults(rounded, request, grams.value())
-  Limit.all.filter(limit => match limit {
+  proof conditions.exact_faults(exact, request, grams.value())
+  proof conditions.rounded_faults(rounded, request, grams.value())
+  LimitingFactor.all.filter(factor => match factor {
     :fruit_minimum =>
       exact.has(:too_little_fruit, request) or rounded.has(:too_little_fruit, request)
-    :water_in_fruit => exact.has(:negative_water, request) or rounded.has(:negative_water, request)
+    :water_supply => exact.has(:negative_water, request) or rounded.has(:negative_water, request)
     :sugar_limit => rounded.has(:too_much_sugar, request)
   })
 }
@@ -118,26 +122,24 @@ fn trial_batch(request: Request, jar: Jar?) -> big.Integer {
   if filling.over.is_zero() { least } else { least.sub(filling.over).add(filling.size) }
 }
 
-fn trial_rejection(request: Request, jar: Jar?) -> Rejection {
+fn faulty_trial(request: Request, jar: Jar?) -> FaultyRecipe {
   proved require every other: Whole { not is_candidate(request, jar, other.grams) }
 
-  // It's the rejection that typing the trial batch gets.
+  // It's the faulty recipe that typing the trial batch gets.
   claim result.recipe.batch.places == 0 and is_trial_batch(request, jar, result.recipe.batch.top())
-  claim any recipe.plan(asked, weight) failed rejection {
+  claim any recipe.plan(asked, weight) failed faulty {
     asked == request
       and weight.places == 0
       and weight.top() == result.recipe.batch.top()
-      and rejection == result
+      and faulty == result
   }
 
-  _ = recipe.plan(request, Number.whole(trial_batch(request, jar))) catch rejection {
-    return rejection
-  }
+  _ = recipe.plan(request, Number.whole(trial_batch(request, jar))) catch faulty { return faulty }
 
   panic("max is only rejected if no batch of whole jars works")
 }
 
-fn plan_largest(request: Request, jar: Jar?) -> Plan fails Refusal {
+fn plan_largest(request: Request, jar: Jar?) -> Plan fails Rejection {
   // The batch works, and no larger one does.
   claim if succeeds { is_candidate(request, jar, result.recipe.batch.top()) }
   claim if succeeds {
@@ -156,17 +158,17 @@ fn plan_largest(request: Request, jar: Jar?) -> Plan fails Refusal {
     }
   }
 
-  // It names every limit that stops the next batch up, and no other.
+  // It names every factor that stops the next batch up, and no other.
   claim if succeeds {
-    every limit: Limit {
-      result.limited_by.has(limit) == stops(limit, request, result.recipe.batch.top() + step(jar))
+    every factor: LimitingFactor {
+      result.limited_by.has(factor) == stops(factor, request, result.recipe.batch.top() + step(jar))
     }
   }
 
   claim if succeeds { 1 <= result.limited_by.size <= 3 }
 
-  // It's only refused for a reason that's true.
-  claim never fails :faulty(_)
+  // It's only rejected for a reason that's true.
+  claim never fails :given_batch(_)
   claim (fails :no_batch(_) or fails :no_upper_end) == not has_largest(request)
   claim if fails :no_whole_jars(_) {
     every other: Whole { not is_candidate(request, jar, other.grams) }
@@ -174,46 +176,46 @@ fn plan_largest(request: Request, jar: Jar?) -> Plan fails Refusal {
 
   // It says why, unless the batches that work have no upper end.
   claim (fails :no_batch(_)) == every other: Whole { not works(request, other.grams) }
-  claim if fails :no_batch(trial) | :no_whole_jars(trial) { trial == trial_rejection(request, jar) }
+  claim if fails :no_batch(trial) | :no_whole_jars(trial) { trial == faulty_trial(request, jar) }
 
-  range = batches.working(request) else fail Refusal.no_batch(trial_rejection(request, jar))
+  range = batches.working(request) else fail Rejection.no_batch(faulty_trial(request, jar))
   proof top_of_range_is_largest(request, range)
-  largest = range.largest else fail Refusal.no_upper_end
+  largest = range.largest else fail Rejection.no_upper_end
 
   // Counting in whole grams is the same as filling jars of 1 g.
   filling = jars.fill(largest, jar else Number(1))
   grams = largest.sub(filling.over)
   proof last_multiple(largest.value(), step(jar), filling.count.value(), grams.value())
-  if grams.compare(range.smallest) < 0 { fail Refusal.no_whole_jars(trial_rejection(request, jar)) }
+  if grams.compare(range.smallest) < 0 { fail Rejection.no_whole_jars(faulty_trial(request, jar)) }
 
   jam = recipe.plan(request, Number.whole(grams)) catch _ { panic("a batch in the range works") }
-  proof limits.larger_is_large_enough(request, grams.value(), grams.value() + step(jar))
-  Plan { recipe: jam, limited_by: limits_broken_by(request, grams.add(filling.size)) }
+  proof conditions.larger_is_large_enough(request, grams.value(), grams.value() + step(jar))
+  Plan { recipe: jam, limited_by: factors_stopping(request, grams.add(filling.size)) }
 }
 
-pub fn plan(request: Request, batch: Batch, jar: Jar?) -> Plan fails Refusal {
+pub fn plan(request: Request, batch: Batch, jar: Jar?) -> Plan fails Rejection {
   claim if succeeds { recipe.is_cookable(result.recipe, request) }
-  claim if fails refusal { gives_first_fault(refusal, request) }
+  claim if fails rejection { gives_first_fault(rejection, request) }
 
   // A batch that's given as a number is planned as it is, whatever the jar.
   claim if batch is :grams(weight) and recipe.plan(request, weight) returns jam {
     succeeds and result.recipe == jam and result.limited_by.is_empty()
   }
 
-  claim if batch is :grams(weight) and recipe.plan(request, weight) fails rejection {
-    fails :faulty(reported) and reported == rejection
+  claim if batch is :grams(weight) and recipe.plan(request, weight) fails faulty {
+    fails :given_batch(reported) and reported == faulty
   }
 
   claim if batch is :max and plan_largest(request, jar) returns largest {
     succeeds and result == largest
   }
 
-  claim if batch is :max and plan_largest(request, jar) fails refusal {
-    fails reported and reported == refusal
+  claim if batch is :max and plan_largest(request, jar) fails rejection {
+    fails reported and reported == rejection
   }
 
   :grams(weight) = batch else return plan_largest(request, jar)
-  jam = recipe.plan(request, weight) catch rejection { fail Refusal.faulty(rejection) }
+  jam = recipe.plan(request, weight) catch faulty { fail Rejection.given_batch(faulty) }
   Plan { recipe: jam, limited_by: [] }
 }
 
@@ -231,10 +233,10 @@ proof fn top_of_range_is_largest(request: Request, range: Range) {
   }
 }
 
-proof fn last_multiple(limit: Int, size: Int, count: Int, last: Int) {
-  require last == count * size, last <= limit < last + size
+proof fn last_multiple(bound: Int, size: Int, count: Int, last: Int) {
+  require last == count * size, last <= bound < last + size
   claim last % size == 0
   claim every other: Whole {
-    if other.grams % size == 0 and other.grams <= limit { other.grams <= last }
+    if other.grams % size == 0 and other.grams <= bound { other.grams <= last }
   }
 }

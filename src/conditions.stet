@@ -1,4 +1,4 @@
-// Restates recipe.plan's checks as limits on a batch of whole grams, for the claims about which
+// Restates recipe.plan's checks as conditions on a batch of whole grams, for the claims about which
 // batches work. recipe.plan claims that it agrees with `works`. None of this is built.
 import ./fraction { Fraction, integer, value }
 import ./recipe { Recipe, Request, adds_up, has_fault, is_faultless, is_in_whole_grams, solids_in }
@@ -19,14 +19,14 @@ pub spec fn jam_water(request: Request, grams: Int) -> Fraction {
 pub spec fn rounded_fruit(request: Request) -> Int { value(request.fruit).nearest() }
 
 // A batch with no more water than this boils dry once it's rounded.
-pub spec fn dry_limit(request: Request) -> Fraction {
+pub spec fn jam_water_that_boils_dry(request: Request) -> Fraction {
   integer(share(value(request.fruit_brix), rounded_fruit(request)).ceiling())
     .minus(fruit_solids(request))
     .minus(share(integer(50), 1))
 }
 
 // A batch with this many solids, or more, has too much sugar once it's rounded.
-pub spec fn solids_limit(request: Request, sugar_limit: Fraction) -> Fraction {
+pub spec fn jam_solids_with_too_much_sugar(request: Request, sugar_limit: Fraction) -> Fraction {
   fruit_solids(request).plus(sugar_limit).plus(share(integer(50), 1))
 }
 
@@ -43,7 +43,8 @@ pub spec fn has_enough_water(request: Request, grams: Int) -> Bool {
 
 pub spec fn is_within_sugar_limit(request: Request, grams: Int) -> Bool {
   if request.sugar_limit is some(limit) {
-    share(value(request.target_brix), grams).is_below(solids_limit(request, value(limit)))
+    share(value(request.target_brix), grams)
+      .is_below(jam_solids_with_too_much_sugar(request, value(limit)))
   }
 }
 
@@ -53,7 +54,8 @@ pub spec fn holds_solids(request: Request, grams: Int) -> Bool {
 }
 
 pub spec fn is_large_enough(request: Request, grams: Int) -> Bool {
-  holds_solids(request, grams) and dry_limit(request).is_below(jam_water(request, grams))
+  holds_solids(request, grams)
+    and jam_water_that_boils_dry(request).is_below(jam_water(request, grams))
 }
 
 pub spec fn is_small_enough(request: Request, grams: Int) -> Bool {
@@ -74,7 +76,11 @@ pub proof fn larger_is_large_enough(request: Request, grams: Int, larger: Int) {
 
   target = value(request.target_brix)
   mul_monotonic(grams, larger, target.top * fruit_solids(request).bottom)
-  mul_monotonic(grams, larger, (100 * target.bottom - target.top) * dry_limit(request).bottom)
+  mul_monotonic(
+    grams,
+    larger,
+    (100 * target.bottom - target.top) * jam_water_that_boils_dry(request).bottom,
+  )
 }
 
 // The sugar that hits the target exactly.
@@ -120,7 +126,7 @@ pub proof fn rounded_faults(rounded: Recipe, request: Request, grams: Int) {
   claim has_fault(rounded, request, :too_little_fruit)
     == integer(rounded_fruit(request)).is_below(share(value(request.min_fruit), grams))
   claim has_fault(rounded, request, :boiled_dry)
-    == not dry_limit(request).is_below(jam_water(request, grams))
+    == not jam_water_that_boils_dry(request).is_below(jam_water(request, grams))
   claim has_fault(rounded, request, :too_much_sugar) == not is_within_sugar_limit(request, grams)
 
   fruit = rounded.fruit.top()
