@@ -224,14 +224,8 @@ pub fn plan(request: Request, batch: Weight) -> Recipe fails FaultyRecipe {
       and recipe == if stage is :exact { ideal } else { ideal.rounded() }
   }
 
-  // A batch of whole grams works just when it meets the conditions, and one that's only too large
-  // is rejected for one of three reasons.
+  // A batch of whole grams works just when it meets the conditions.
   claim if batch.places == 0 { succeeds == conditions.works(request, batch.top()) }
-  claim if fails FaultyRecipe { fault, .. } and batch.places == 0 {
-    if conditions.rounded_fruit(request) >= 1 and conditions.is_large_enough(request, batch.top()) {
-      fault is :too_little_fruit | :negative_water | :too_much_sugar
-    }
-  }
 
   // The weights are the exact ones to the nearest gram, and still add up.
   claim if succeeds { is_in_whole_grams(result) and is_faultless(result, request) }

@@ -194,6 +194,9 @@ fn plan_largest(request: Request, jar: Jar?) -> Plan fails Rejection {
 }
 
 pub fn plan(request: Request, batch: Batch, jar: Jar?) -> Plan fails Rejection {
+  // These two are here for main's proof: they're what report needs in order to word each answer,
+  // and the first also carries the sugar limit. They follow from the claims below, but when main's
+  // proof has to work that out, an unrelated edit can lose it.
   claim if succeeds { recipe.is_cookable(result.recipe, request) }
   claim if fails rejection { gives_first_fault(rejection, request) }
 
