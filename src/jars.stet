@@ -14,6 +14,10 @@ pub proof fn range_is_as_stated(figure: Number) {
 
 pub spec fn grams_in(jar: Jar) -> Int { jar.top() / jar.bottom() }
 
+// `max` counts in whole jars. With no jar it counts in whole grams, which is the same as filling
+// jars of 1 g.
+pub fn or_one_gram(jar: Jar?) -> Jar { jar else Number(1) }
+
 // `count` full jars of `size` grams each, with `over` grams left.
 pub data Filling { count: big.Integer, size: big.Integer, over: big.Integer }
 
@@ -27,4 +31,12 @@ pub fn fill(grams: big.Integer, jar: Jar) -> Filling {
   size = jar.round(0, :floor).units
   division = grams.div_rem_floor(size) else panic("a jar holds at least a gram")
   Filling { count: division.quotient, size, over: division.remainder }
+}
+
+// The least weight that's a whole number of jars, and no less than `grams`.
+pub fn round_up(grams: big.Integer, jar: Jar) -> big.Integer {
+  filling = fill(grams, jar)
+  if filling.over.is_zero() { return grams }
+  room_in_last_jar = filling.size.sub(filling.over)
+  grams.add(room_in_last_jar)
 }

@@ -118,8 +118,7 @@ fn trial_batch(request: Request, jar: Jar?) -> big.Integer {
   claim is_trial_batch(request, jar, result.value())
 
   least = batches.smallest_to_hold_solids(request) else big.Integer.from_int(1)
-  filling = jars.fill(least, jar else Number(1))
-  if filling.over.is_zero() { least } else { least.sub(filling.over).add(filling.size) }
+  jars.round_up(least, jars.or_one_gram(jar))
 }
 
 fn faulty_trial(request: Request, jar: Jar?) -> FaultyRecipe {
@@ -182,8 +181,7 @@ fn plan_largest(request: Request, jar: Jar?) -> Plan fails Rejection {
   proof top_of_range_is_largest(request, range)
   largest = range.largest else fail Rejection.no_upper_end
 
-  // Counting in whole grams is the same as filling jars of 1 g.
-  filling = jars.fill(largest, jar else Number(1))
+  filling = jars.fill(largest, jars.or_one_gram(jar))
   grams = largest.sub(filling.over)
   proof last_multiple(largest.value(), step(jar), filling.count.value(), grams.value())
   if grams.compare(range.smallest) < 0 { fail Rejection.no_whole_jars(faulty_trial(request, jar)) }
