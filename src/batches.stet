@@ -111,6 +111,9 @@ pub fn smallest_to_hold_solids(request: Request) -> big.Integer? {
   range.smallest
 }
 
+// 0.5 g, which is the most that rounding to the nearest gram can add.
+fn half_gram() -> Number { Number { units: big.Integer.from_int(5), places: 1 } }
+
 // Returns none if no whole-gram batch works.
 pub fn working(request: Request) -> Range? {
   claim every batch: Whole { offers(result, batch.grams) == works(request, batch.grams) }
@@ -141,19 +144,18 @@ pub fn working(request: Request) -> Range? {
   // fruit's solids. The exact sugar leaves `solids` and the jam's water, and may go up by a half
   // gram.
   whole_solids = request.fruit_brix.percent_of(fruit).round(0, :ceiling)
-  half_gram = Number(50).percent_of(Number(1))
   proof fraction.ceiling_is_unique(
     share(value(request.fruit_brix), fruit.top()),
     whole_solids.top(),
   )
   prove value(solids) == conditions.fruit_solids(request)
-  water_that_boils_dry = whole_solids.minus(solids).minus(half_gram)
+  water_that_boils_dry = whole_solids.minus(solids).minus(half_gram())
   prove value(water_that_boils_dry) == conditions.jam_water_that_boils_dry(request)
   range = try range.passing(more_than(water_percent, water_that_boils_dry))
 
   // The sugar rounds to more than its limit once it's half a gram over.
   sugar_limit = request.sugar_limit else return range
-  solids_with_too_much_sugar = solids.plus(sugar_limit).plus(half_gram)
+  solids_with_too_much_sugar = solids.plus(sugar_limit).plus(half_gram())
   prove value(solids_with_too_much_sugar)
     == conditions.jam_solids_with_too_much_sugar(request, value(sugar_limit))
   range.passing(less_than(request.target_brix, solids_with_too_much_sugar))

@@ -18,16 +18,20 @@ pub spec fn jam_water(request: Request, grams: Int) -> Fraction {
 
 pub spec fn rounded_fruit(request: Request) -> Int { value(request.fruit).nearest() }
 
+// The most that rounding to the nearest gram can add. It's 5/10 and not 1/2 because batches.working
+// matches it with the decimal 0.5, top for top and bottom for bottom.
+spec fn half_gram() -> Fraction { Fraction { top: 5, bottom: 10 } }
+
 // A batch with no more water than this boils dry once it's rounded.
 pub spec fn jam_water_that_boils_dry(request: Request) -> Fraction {
   integer(share(value(request.fruit_brix), rounded_fruit(request)).ceiling())
     .minus(fruit_solids(request))
-    .minus(share(integer(50), 1))
+    .minus(half_gram())
 }
 
 // A batch with this many solids, or more, has too much sugar once it's rounded.
 pub spec fn jam_solids_with_too_much_sugar(request: Request, sugar_limit: Fraction) -> Fraction {
-  fruit_solids(request).plus(sugar_limit).plus(share(integer(50), 1))
+  fruit_solids(request).plus(sugar_limit).plus(half_gram())
 }
 
 pub spec fn has_enough_fruit(request: Request, grams: Int) -> Bool {
@@ -191,10 +195,7 @@ proof fn sugar_leaves_room(wanted: Fraction, solids: Fraction, sugar: Int, room:
   require wanted.bottom > 0, solids.bottom > 0
   require not wanted.is_below(solids), wanted.minus(solids).rounds_to(sugar)
   claim (room + sugar <= grams)
-    == integer(room)
-      .minus(solids)
-      .minus(share(integer(50), 1))
-      .is_below(integer(grams).minus(wanted))
+    == integer(room).minus(solids).minus(half_gram()).is_below(integer(grams).minus(wanted))
 
   bottom = wanted.bottom * solids.bottom
   if room + sugar <= grams { mul_monotonic(sugar, grams - room, bottom) }
@@ -203,8 +204,7 @@ proof fn sugar_leaves_room(wanted: Fraction, solids: Fraction, sugar: Int, room:
 proof fn sugar_fits_limit(wanted: Fraction, solids: Fraction, sugar: Int, limit: Fraction) {
   require wanted.bottom > 0, solids.bottom > 0, limit.bottom > 0, limit.top % limit.bottom == 0
   require not wanted.is_below(solids), wanted.minus(solids).rounds_to(sugar)
-  claim limit.is_below(integer(sugar))
-    == not wanted.is_below(solids.plus(limit).plus(share(integer(50), 1)))
+  claim limit.is_below(integer(sugar)) == not wanted.is_below(solids.plus(limit).plus(half_gram()))
 
   grams = limit.top / limit.bottom
   bottom = wanted.bottom * solids.bottom
