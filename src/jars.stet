@@ -28,7 +28,7 @@ pub fn fill(grams: big.Integer, jar: Jar) -> Filling {
   claim result.count.value() * result.size.value() + result.over.value() == grams.value()
   claim 0 <= result.over.value() < result.size.value()
 
-  size = jar.round(0, :floor).units
+  size = jar.to_integer()
   division = grams.div_rem_floor(size) else panic("a jar holds at least a gram")
   Filling { count: division.quotient, size, over: division.remainder }
 }

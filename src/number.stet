@@ -112,6 +112,14 @@ pub fn Number.is_whole(self) -> Bool {
   not @round(0, :floor).is_below(self)
 }
 
+// Drops a whole number's decimal places, so 250.0 becomes 250.
+pub fn Number.to_integer(self) -> big.Integer {
+  proved require @top() % @bottom() == 0
+  claim result.value() == @top() / @bottom()
+
+  @round(0, :floor).units
+}
+
 pub Number is Shown, FromText {
   // Several options share this message, so its figure has to be in range for all of them.
   misfit = "has to be a number with no unit or comma, such as 50"

@@ -208,7 +208,7 @@ fn fault_text(fault: Fault, jam: Recipe, request: Request) -> Text {
     :no_fruit => "there would be no fruit"
     :too_much_sugar => {
       limit = request.sugar_limit else panic("only a limit makes it too much")
-      "it would need {jam.sugar} g of sugar, and the limit is {limit.round(0, :floor)} g"
+      "it would need {jam.sugar} g of sugar, and the limit is {limit.to_integer()} g"
     }
   }
 }
