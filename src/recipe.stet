@@ -45,7 +45,11 @@ pub type Fault =
   | negative_water
   | boiled_dry  // It would boil off more water than there is.
   | no_fruit
-  | too_much_sugar  // Only the rounded recipe is rejected for this.
+  | too_much_sugar
+
+// The sugar limit goes by the sugar that's shown, so only the rounded recipe is held to it. That
+// fault is last in the order, so it never hides another of the exact recipe's.
+pub fn Fault.is_checked_before_rounding(self) -> Bool { self is not :too_much_sugar }
 
 pub type Stage = exact | rounded
 
@@ -254,7 +258,7 @@ pub fn plan(request: Request, batch: Weight) -> Recipe fails FaultyRecipe {
 
   exact = exact_recipe(request, batch)
   proof if batch.places == 0 { conditions.exact_faults(exact, request, batch.top()) }
-  if exact.fault(request) is some(fault) and fault is not :too_much_sugar {
+  if exact.fault(request) is some(fault) and fault.is_checked_before_rounding() {
     fail FaultyRecipe { fault, stage: :exact, recipe: exact }
   }
 

@@ -224,9 +224,10 @@ fn reason_text(faulty: FaultyRecipe, request: Request) -> Text {
     result.starts_with("once rounded") and result.ends_with(words)
   }
 
+  // Rounding is only to blame for a fault that the exact recipe was checked for, and didn't have.
+  is_due_to_rounding = faulty.stage is :rounded and faulty.fault.is_checked_before_rounding()
   reason = fault_text(faulty.fault, faulty.recipe, request)
-  if faulty.stage is :exact or faulty.fault is :too_much_sugar { return reason }
-  "once rounded to whole grams, {reason}"
+  if is_due_to_rounding { "once rounded to whole grams, {reason}" } else { reason }
 }
 
 fn trial_text(faulty: FaultyRecipe, request: Request) -> Text {
