@@ -126,19 +126,14 @@ fn factor_name(factor: LimitingFactor) -> Str {
 }
 
 fn limited_by_line(factors: [LimitingFactor]) -> Text {
-  proved require factors.size <= 3
   claim result.is_empty() == factors.is_empty()
   claim every factor: LimitingFactor { result.contains(factor_name(factor)) == factors.has(factor) }
 
-  names: Text = match factors {
-    [] => return ""
-    [a] => factor_name(a)
-    [a, b] => "{factor_name(a)} and {factor_name(b)}"
-    [a, b, c] => "{factor_name(a)}, {factor_name(b)} and {factor_name(c)}"
-    else => panic("there are only three factors")
-  }
-
-  "\nLimited by         {names}"
+  var names: List<Text> =
+    LimitingFactor.all.filter(factor => factors.has(factor)).map(factor => "{factor_name(factor)}")
+  last = names.pop() else return ""
+  if names.is_empty() { return "\nLimited by         {last}" }
+  "\nLimited by         {names.join(", ")} and {last}"
 }
 
 const warning = "\nWarning            more than 1 Brix off target; are your weights in grams?"
@@ -155,7 +150,7 @@ fn warning_line(jam: Recipe, request: Request) -> Str {
 
 // All that's printed for a recipe.
 pub fn answer_text(plan: Plan, request: Request, jar: Jar?) -> Text {
-  proved require is_cookable(plan.recipe, request), plan.limited_by.size <= 3
+  proved require is_cookable(plan.recipe, request)
 
   // The last line is the warning just when the Brix that's shown is more than 1 from the target.
   spec miss = value(plan.recipe.brix(request)).minus(value(request.target_brix))

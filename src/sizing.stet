@@ -164,7 +164,7 @@ fn plan_largest(request: Request, jar: Jar?) -> Plan fails Rejection {
     }
   }
 
-  claim if succeeds { 1 <= result.limited_by.size <= 3 }
+  claim if succeeds { 1 <= result.limited_by.size <= LimitingFactor.all.size }
 
   // It's only rejected for a reason that's true.
   claim never fails :given_batch(_)
