@@ -73,7 +73,7 @@ fn recipe_text(jam: Recipe, request: Request) -> Text {
   claim result.contains("Actual Brix        {jam.brix(request)} ")
   claim result.contains("Fruit content      {fruit_content(jam, request)} g")
 
-  // Its last line can't be taken for the warning.
+  // Its last line can't be taken for the warning, as answer_text explains.
   claim not result.ends_with("?")
 
   // The sugar never outweighs the batch, nor the water the fruit.
@@ -166,6 +166,10 @@ pub fn answer_text(plan: Plan, request: Request, jar: Jar?) -> Text {
   lines = recipe_text(plan.recipe, request)
     + jars_line(plan.recipe, jar)
     + limited_by_line(plan.limited_by)
+
+  // The first claim needs these lines never to end with the warning's words. The prover can't rule
+  // that out among so many figures, but it can see that only the warning ends in "?". If a new line
+  // has to end in one too, tell it from the warning here by some other ending.
   prove not lines.ends_with("?")
   lines + warning_line(plan.recipe, request)
 }
