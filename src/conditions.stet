@@ -217,4 +217,6 @@ proof fn sugar_fits_limit(wanted: Fraction, solids: Fraction, sugar: Int, limit:
   }
 
   prove (sugar <= grams) == (2 * wanted.minus(solids).top < (2 * grams + 1) * bottom)
+  prove wanted.is_below(solids.plus(limit).plus(half_gram()))
+    == (limit.bottom * (2 * wanted.minus(solids).top) < limit.bottom * ((2 * grams + 1) * bottom))
 }
