@@ -196,9 +196,6 @@ proof fn sugar_leaves_room(wanted: Fraction, solids: Fraction, sugar: Int, room:
   require not wanted.is_below(solids), wanted.minus(solids).rounds_to(sugar)
   claim (room + sugar <= grams)
     == integer(room).minus(solids).minus(half_gram()).is_below(integer(grams).minus(wanted))
-
-  bottom = wanted.bottom * solids.bottom
-  if room + sugar <= grams { mul_monotonic(sugar, grams - room, bottom) }
 }
 
 proof fn sugar_fits_limit(wanted: Fraction, solids: Fraction, sugar: Int, limit: Fraction) {
@@ -208,14 +205,12 @@ proof fn sugar_fits_limit(wanted: Fraction, solids: Fraction, sugar: Int, limit:
 
   grams = limit.top / limit.bottom
   bottom = wanted.bottom * solids.bottom
-  prove limit.top == grams * limit.bottom
-  prove limit.is_below(integer(sugar)) == (grams < sugar)
-  if sugar <= grams {
-    mul_monotonic(sugar, grams, bottom)
-  } else {
-    mul_monotonic(grams + 1, sugar, bottom)
-  }
 
+  // The limit is a whole number of grams, so the rounded sugar is over it or it's at most `grams`.
+  prove limit.is_below(integer(sugar)) == (grams < sugar)
+  if sugar <= grams { mul_monotonic(sugar, grams, bottom) }
+
+  // It's at most `grams` just when the exact sugar is less than half a gram more.
   prove (sugar <= grams) == (2 * wanted.minus(solids).top < (2 * grams + 1) * bottom)
   prove wanted.is_below(solids.plus(limit).plus(half_gram()))
     == (limit.bottom * (2 * wanted.minus(solids).top) < limit.bottom * ((2 * grams + 1) * bottom))
